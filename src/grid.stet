@@ -1,0 +1,66 @@
+// The square grid that everything is laid out on. x grows to the east, and y to the north.
+
+pub data Point { x: Int, y: Int }
+
+// The cases are in counterclockwise order.
+pub table Heading | dx: Int | dy: Int {
+  east            | 1       | 0
+  north           | 0       | 1
+  west            | -1      | 0
+  south           | 0       | -1
+}
+
+pub fn Heading.turned_left(self, quarter_turns: Int) -> Heading {
+  Heading.all[(Int(self) + quarter_turns).floor_mod(4)]
+}
+
+pub fn Heading.left(self) -> Heading { @turned_left(1) }
+pub fn Heading.right(self) -> Heading { @turned_left(-1) }
+pub fn Heading.opposite(self) -> Heading { @turned_left(2) }
+
+pub fn Point.moved(self, heading: Heading, steps: Int = 1) -> Point {
+  Point { x: @x + heading.dx * steps, y: @y + heading.dy * steps }
+}
+
+// A rectangle of grid points, which includes its edges.
+pub data Area { low: Point, high: Point }
+
+pub fn Area.between(a: Point, b: Point) -> Area {
+  Area {
+    low: Point { x: min(a.x, b.x), y: min(a.y, b.y) },
+    high: Point { x: max(a.x, b.x), y: max(a.y, b.y) },
+  }
+}
+
+pub fn Area.has(self, point: Point) -> Bool {
+  @low.x <= point.x <= @high.x and @low.y <= point.y <= @high.y
+}
+
+pub fn Area.overlaps(self, other: Area) -> Bool {
+  // Areas that are said to be apart have no point in common.
+  claim every point: Point {
+    if @has(point) and other.has(point) { result }
+  }
+
+  @low.x <= other.high.x
+    and other.low.x <= @high.x
+    and @low.y <= other.high.y
+    and other.low.y <= @high.y
+}
+
+// Takes areas that form a ring, in which each shares a point with the next. Returns the positions
+// of two that overlap though they aren't neighbors.
+pub fn find_overlap(ring: [Area]) -> (Int, Int)? {
+  for later in 2..ring.size {
+    first = if later == ring.size - 1 { 1 } else { 0 }
+    for earlier in first..later - 1 {
+      if ring[earlier].overlaps(ring[later]) { return (earlier, later) }
+    }
+  }
+
+  none
+}
+
+expect Heading.east.left() == :north
+expect Heading.east.right() == :south
+expect Point { x: 1, y: 1 }.moved(:west, 3) == Point { x: -2, y: 1 }

@@ -1,0 +1,153 @@
+// Reads a room's outline, which lists the walls in order, one on each line, as in "east 40".
+import ./grid { Area, Heading, Point, find_overlap }
+
+// A corner of the room itself is an inside corner. One that juts into the room is an outside
+// corner.
+pub type Corner = inside | outside
+
+// Whichever way the user walked, a wall's heading has the floor on its left.
+pub data Wall {
+  line_number: Int,
+  start: Point,
+  heading: Heading,
+  length: Int,
+  first_corner: Corner,
+  last_corner: Corner,
+}
+
+// The walls go counterclockwise, and form an outline that doesn't touch itself.
+pub type Room { pub readonly walls: List<Wall> }
+
+pub type RoomError =
+  | bad_wall(line_number: Int)
+  | no_walls
+  | not_closed(gap: Point)
+  | walls_meet(first_line: Int, second_line: Int)
+
+pub fn RoomError.message(self) -> Text {
+  match self {
+    :bad_wall(line_number) =>
+      "line {line_number}: expected north, south, east or west, and then a whole number of steps "
+        + "from 1 to {i32.max_value()}"
+    :no_walls => "there are no walls"
+    :not_closed(gap) => "the outline ends {describe_offset(gap)} of where it starts"
+    :walls_meet(first, second) => "the walls on lines {first} and {second} run into each other"
+  }
+}
+
+fn describe_offset(offset: Point) -> Text {
+  var parts = List<Text>()
+  for heading in Heading.all {
+    steps = offset.x * heading.dx + offset.y * heading.dy
+    if steps > 0 {
+      parts.push("{steps.with_noun("step", "steps")} {heading.name}")
+    }
+  }
+
+  parts.join(" and ")
+}
+
+// One line of the outline.
+data Leg { line_number: Int, heading: Heading, length: Int }
+
+pub fn Room.parse(outline: Str) -> Room {
+  legs = parse_legs(outline)
+  if legs.is_empty() { fail RoomError.no_walls }
+
+  gap = Point {
+    x: legs.sum(leg => leg.heading.dx * leg.length),
+    y: legs.sum(leg => leg.heading.dy * leg.length),
+  }
+
+  if gap != Point { x: 0, y: 0 } { fail RoomError.not_closed(gap) }
+
+  walls = build_walls(counterclockwise(join_straight_legs(legs)))
+  if find_meeting_walls(walls) is some((a, b)) {
+    (first, second) = (walls[a].line_number, walls[b].line_number)
+    fail RoomError.walls_meet(min(first, second), max(first, second))
+  }
+
+  Room { walls }
+}
+
+fn parse_legs(outline: Str) -> List<Leg> {
+  var legs = List<Leg>()
+  for index, line in outline.lines() {
+    (content, _) = line.cut('#')
+    if content.is_blank() { continue }
+    legs.push(parse_leg(content, index + 1) else fail RoomError.bad_wall(index + 1))
+  }
+
+  legs
+}
+
+fn parse_leg(text: Str, line_number: Int) -> Leg? {
+  [direction, number] = text.words().list() else return none
+  heading = try Heading.from_name(direction.lower_ascii())
+
+  // With 32-bit lengths, no position in the room can overflow.
+  length = try i32.of(try number.parse_digits(10))
+  if length == 0 { none } else { Leg { line_number, heading, length } }
+}
+
+// A wall may be measured in parts, and the outline may start in the middle of one.
+fn join_straight_legs(legs: [Leg]) -> List<Leg> {
+  var joined = List<Leg>()
+  for leg in legs {
+    if joined.last()?.heading == leg.heading {
+      joined[joined.size - 1].length += leg.length
+    } else {
+      joined.push(leg)
+    }
+  }
+
+  if joined.size > 1 and joined[0].heading == joined[joined.size - 1].heading {
+    last = joined.remove(joined.size - 1)
+    joined[0].length += last.length
+  }
+
+  joined
+}
+
+fn counterclockwise(take legs: List<Leg>) -> List<Leg> {
+  var left_turns = 0
+  for index, leg in legs {
+    if legs[(index + 1) % legs.size].heading == leg.heading.left() { left_turns += 1 }
+  }
+
+  if 2 * left_turns > legs.size { return legs }
+  legs.reversed().map(leg => Leg { ..leg, heading: leg.heading.opposite() })
+}
+
+fn build_walls(legs: [Leg]) -> List<Wall> {
+  var walls = List<Wall>(), start = Point { x: 0, y: 0 }
+  for index, leg in legs {
+    walls.push(Wall {
+      line_number: leg.line_number,
+      start,
+      heading: leg.heading,
+      length: leg.length,
+      first_corner: corner_between(legs[(index - 1).floor_mod(legs.size)], leg),
+      last_corner: corner_between(leg, legs[(index + 1) % legs.size]),
+    })
+
+    start = start.moved(leg.heading, leg.length)
+  }
+
+  walls
+}
+
+fn corner_between(before: Leg, after: Leg) -> Corner {
+  if after.heading == before.heading.left() { :inside } else { :outside }
+}
+
+fn find_meeting_walls(walls: [Wall]) -> (Int, Int)? {
+  for index, wall in walls {
+    next = (index + 1) % walls.size
+    if walls[next].heading == wall.heading.opposite() { return (index, next) }
+  }
+
+  find_overlap(walls.map(wall => Area.between(wall.start, wall.end())))
+}
+
+pub fn Wall.end(self) -> Point { @start.moved(@heading, @length) }

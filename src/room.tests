@@ -1,0 +1,46 @@
+fn summary(outline: Str) -> Text {
+  Room.parse(outline).walls
+    .map(wall => "{wall.line_number}: {wall.heading.name} {wall.length} {wall.last_corner.name}")
+    .join(", ")
+}
+
+fn refusal(outline: Str) -> Text {
+  _ = Room.parse(outline) catch e { return e.message() }
+  "accepted"
+}
+
+test "an L-shaped room has one outside corner" {
+  expect summary("east 9\nnorth 4\nwest 5\nnorth 3\nwest 4\nsouth 7")
+    == "1: east 9 inside, 2: north 4 inside, 3: west 5 outside, 4: north 3 inside, "
+      + "5: west 4 inside, 6: south 7 inside"
+}
+
+test "a clockwise outline is turned around" {
+  expect summary("north 3\neast 5\nsouth 3\nwest 5")
+    == "4: east 5 inside, 3: north 3 inside, 2: west 5 inside, 1: south 3 inside"
+}
+
+test "a wall may be given in parts, among comments and blank lines" {
+  expect summary("# from the door\r\nEast 2\n\nnorth 1 # window\nnorth 2\nwest 5\nsouth 3\neast 3")
+    == "2: east 5 inside, 4: north 3 inside, 6: west 5 inside, 7: south 3 inside"
+}
+
+test "a wall needs a direction and a length" {
+  line = each("east", "up 3", "east 0", "east -3", "east 2.5", "east 3 4", "east 2147483648")
+  expect Room.parse("north 1\n{line}") fails RoomError.bad_wall(2)
+}
+
+test "an outline has to close" {
+  expect refusal("# nothing") == "there are no walls"
+  expect refusal("east 5\nnorth 3\nwest 4\nsouth 5")
+    == "the outline ends 1 step east and 2 steps south of where it starts"
+}
+
+test "walls may not double back, cross or touch" {
+  expect refusal("east 5\nwest 5") == "the walls on lines 1 and 2 run into each other"
+  expect refusal("east 4\nnorth 2\nwest 2\nsouth 4\nwest 2\nnorth 2")
+    == "the walls on lines 1 and 4 run into each other"
+  expect Room.parse(
+    "east 2\nnorth 2\neast 2\nnorth 2\nwest 2\nsouth 2\nwest 2\nsouth 2"
+  ) fails RoomError.walls_meet(_, _)
+}
