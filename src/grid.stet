@@ -32,6 +32,10 @@ pub fn Area.between(a: Point, b: Point) -> Area {
   }
 }
 
+pub fn Area.including(self, point: Point) -> Area {
+  Area { low: Area.between(@low, point).low, high: Area.between(@high, point).high }
+}
+
 pub fn Area.has(self, point: Point) -> Bool {
   @low.x <= point.x <= @high.x and @low.y <= point.y <= @high.y
 }

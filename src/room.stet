@@ -15,7 +15,7 @@ pub data Wall {
   last_corner: Corner,
 }
 
-// The walls go counterclockwise, and form an outline that doesn't touch itself.
+// The walls go counterclockwise. Neither they nor their tracks touch, except at their corners.
 pub type Room { pub readonly walls: List<Wall> }
 
 pub type RoomError =
@@ -23,6 +23,7 @@ pub type RoomError =
   | no_walls
   | not_closed(gap: Point)
   | walls_meet(first_line: Int, second_line: Int)
+  | too_narrow(first_line: Int, second_line: Int)
 
 pub fn RoomError.message(self) -> Text {
   match self {
@@ -32,6 +33,8 @@ pub fn RoomError.message(self) -> Text {
     :no_walls => "there are no walls"
     :not_closed(gap) => "the outline ends {describe_offset(gap)} of where it starts"
     :walls_meet(first, second) => "the walls on lines {first} and {second} run into each other"
+    :too_narrow(first, second) =>
+      "the walls on lines {first} and {second} are one step apart, so the line would touch itself"
   }
 }
 
@@ -63,11 +66,20 @@ pub fn Room.parse(outline: Str) -> Room {
 
   walls = build_walls(counterclockwise(join_straight_legs(legs)))
   if find_meeting_walls(walls) is some((a, b)) {
-    (first, second) = (walls[a].line_number, walls[b].line_number)
-    fail RoomError.walls_meet(min(first, second), max(first, second))
+    (first, second) = line_numbers(walls[a], walls[b])
+    fail RoomError.walls_meet(first, second)
+  }
+
+  if find_narrow_gap(walls) is some((a, b)) {
+    (first, second) = line_numbers(walls[a], walls[b])
+    fail RoomError.too_narrow(first, second)
   }
 
   Room { walls }
+}
+
+fn line_numbers(a: Wall, b: Wall) -> (Int, Int) {
+  (min(a.line_number, b.line_number), max(a.line_number, b.line_number))
 }
 
 fn parse_legs(outline: Str) -> List<Leg> {
@@ -150,4 +162,37 @@ fn find_meeting_walls(walls: [Wall]) -> (Int, Int)? {
   find_overlap(walls.map(wall => Area.between(wall.start, wall.end())))
 }
 
+fn find_narrow_gap(walls: [Wall]) -> (Int, Int)? {
+  if walls.find_where(wall => wall.track_start() == wall.track_end()) is some(index) {
+    return ((index - 1).floor_mod(walls.size), (index + 1) % walls.size)
+  }
+
+  find_overlap(walls.map(wall => wall.track()))
+}
+
 pub fn Wall.end(self) -> Point { @start.moved(@heading, @length) }
+
+// The line runs through the middles of the floor's grid squares, and each square is known by its
+// southwest corner. This returns the one that's `along` squares from the wall's start, and has
+// `depth` squares between it and the wall.
+pub fn Wall.square(self, along: Int, depth: Int) -> Point {
+  inward = @heading.left()
+  first = Area.between(@start, @start.moved(@heading).moved(inward)).low
+  first.moved(@heading, along).moved(inward, depth)
+}
+
+pub fn Wall.strip(self, from: Int, to: Int, depth: Int) -> Area {
+  Area.between(@square(from, 0), @square(to, depth))
+}
+
+// A wall's track is the row of squares beside it, where a plain run goes. At an outside corner it
+// runs one square past the wall, to meet the next track.
+pub fn Wall.track(self) -> Area { @strip(@track_start(), @track_end(), 0) }
+
+pub fn Wall.track_start(self) -> Int {
+  if @first_corner == :inside { 0 } else { -1 }
+}
+
+pub fn Wall.track_end(self) -> Int {
+  if @last_corner == :inside { @length - 1 } else { @length }
+}

@@ -44,3 +44,12 @@ test "walls may not double back, cross or touch" {
     "east 2\nnorth 2\neast 2\nnorth 2\nwest 2\nsouth 2\nwest 2\nsouth 2"
   ) fails RoomError.walls_meet(_, _)
 }
+
+test "a slot or a passage that's one step wide has no room for the line" {
+  expect refusal("east 9\nnorth 4\nwest 4\nnorth 3\nwest 1\nsouth 3\nwest 4\nsouth 4")
+    == "the walls on lines 4 and 6 are one step apart, so the line would touch itself"
+  expect Room.parse(
+    "east 9\nnorth 4\nwest 4\nsouth 3\nwest 1\nnorth 3\nwest 4\nsouth 4"
+  ) fails RoomError.too_narrow(1, 4)
+  expect refusal("east 2\nnorth 2\nwest 2\nsouth 2") == "accepted"
+}
