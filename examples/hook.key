@@ -1,0 +1,8 @@
+# A small single hook.
++-----+
+|     |
+| +-+ |
+| | | |
+| | +-+
+| |
++ +-----+

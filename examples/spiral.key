@@ -1,0 +1,10 @@
+# The classic meander, which winds in and out again.
++-------+
+|       |
+| +---+ |
+| |   | |
+| | +-+ |
+| | |   |
+| | +---+
+| |
++ +-------+

@@ -1,0 +1,6 @@
+# A row of Ts.
++---------+
+|         |
++---+ +---+
+    | |
++---+ +-----+

@@ -1,0 +1,10 @@
+# An S, whose connectors run along the middle of the band.
++-------+
+|       |
+| +-----+
+| |
++ +-----+ +-+
+        | |
+  +-----+ |
+  |       |
+  +-------+

@@ -1,0 +1,51 @@
+fn spelled(moves: [Heading]) -> Text { moves.map(move => "{move.name[..1]}").join("") }
+
+fn refusal(drawing: Str) -> Text {
+  _ = Repeat.parse(drawing) catch e { return e.message() }
+  "accepted"
+}
+
+const spiral: Str = embed "../examples/spiral.key"
+const twist: Str = embed "../examples/twist.key"
+
+test "the classic spiral" {
+  repeat = Repeat.parse(spiral)
+  expect spelled(repeat.hook) == "nnnneeeessswwnenwwssseee"
+  expect (repeat.width, repeat.height, repeat.baseline, repeat.connector) == (4, 4, 0, 1)
+}
+
+test "the connectors may run along the middle" {
+  repeat = Repeat.parse(twist)
+  expect (repeat.width, repeat.height, repeat.baseline, repeat.connector) == (5, 4, 2, 1)
+}
+
+test "what leads in and out is the connector, which is at least one step" {
+  repeat = Repeat.parse("\n . . +-+ # top\n     | |\n ----+ +--\n")
+  expect (spelled(repeat.hook), repeat.connector) == ("nes", 3)
+  expect Repeat.parse("+-+\n| |\n+ +") == Repeat { ..repeat, connector: 1 }
+}
+
+test "a mistake in a drawing is explained" {
+  expect refusal("+-é") == "line 1, column 3: expected +, -, |, a dot or a space"
+  expect refusal("+--+\n|  |\n+  +")
+    == "line 1, column 4: this is off the grid, whose points are two characters apart"
+  expect Repeat.parse("+-+\n| |\n+ +-") fails RepeatError.off_grid(Place { line: 3, column: 4 })
+  expect refusal("  +-+\n  | |\n+-+-+-+") == "line 3, column 3: the line touches itself"
+  expect Repeat.parse("+-+\n|\n+") fails RepeatError.ends_not_level
+  expect Repeat.parse("+---+\n|   |\n+-+ +") fails RepeatError.ends_not_at_edges
+  expect Repeat.parse("+---+") fails RepeatError.no_hook
+}
+
+test "a drawing is one line with two ends" {
+  ring = "+-+\n| |\n+-+"
+  drawing = each("", "+", "+-+ +-+", "{ring}", "{ring}\n\n+-+", "+-+\n| |\n+ + +")
+  expect Repeat.parse(drawing) fails RepeatError.not_one_line
+}
+
+test "a damaged drawing is refused, or is still a hook that comes back to its baseline" {
+  var drawing = copy twist.bytes
+  drawing[each(0..twist.size)] = each(' ', '+', '-', '|', '\n')
+  repeat = Repeat.parse(drawing.utf8_lossy()) catch _ { return }
+  expect repeat.hook.sum(move => move.dx) == repeat.width
+  expect repeat.hook.sum(move => move.dy) == 0
+}
