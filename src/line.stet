@@ -69,6 +69,11 @@ pub fn Pen.advance(edit self, heading: Heading, steps: Int = 1) {
   }
 }
 
+// Follows moves that were written for a wall that heads east, along one that heads this way.
+pub fn Pen.follow(edit self, moves: [Heading], along: Heading) {
+  for move in moves { @advance(move.turned_left(Int(along))) }
+}
+
 pub fn Pen.line_to(edit self, target: Point) {
   require target.x == @at.x or target.y == @at.y
 

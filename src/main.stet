@@ -1,18 +1,21 @@
-// greek-key ROOM [-o FILE]
+// greek-key REPEAT ROOM [-o FILE]
 import cli
 import io
 import system
 import ./border
+import ./layout
+import ./repeat { Repeat }
 import ./room { Room }
 import ./svg
 
 // Runs an unbroken key border around a room, and draws it as SVG.
 data Options {
-  room: cli.File,  // the room's outline, with a wall such as "east 40" on each line
-  out: cli.File?,  // save the picture here, and don't print it
+  repeat: cli.File,  // one repeat, drawn with +, - and |
+  room: cli.File,    // the room's outline, with a wall such as "east 40" on each line
+  out: cli.File?,    // save the picture here, and don't print it
 }
 
-Options is cli.Cli { room as "ROOM", out as "-o --out" }
+Options is cli.Cli { repeat as "REPEAT", room as "ROOM", out as "-o --out" }
 
 // The ways that a run can fail. Each one holds the message for the user.
 type Failure = bad_input(Text) | unusable_file(Text) | write_failed(Text)
@@ -31,10 +34,13 @@ fn read_input(file: cli.File, out: cli.File?) -> Text {
 }
 
 fn run(options: Options) {
+  drawing = read_input(options.repeat, options.out)
   outline = read_input(options.room, options.out)
+  repeat = Repeat.parse(drawing) catch e { fail Failure.bad_input("in the repeat, {e.message()}") }
   room = Room.parse(outline) catch e { fail Failure.bad_input("in the room, {e.message()}") }
 
-  picture = svg.draw(room, border.trace_line(room))
+  sides = layout.plan(room, repeat)
+  picture = svg.draw(room, border.trace_line(sides, repeat))
   io.save_or_print(options.out?.path(), add => add(picture)) catch e {
     fail Failure.write_failed("couldn't write the picture: {e}")
   }

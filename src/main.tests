@@ -1,10 +1,11 @@
 // These tests run the real main on a simulated machine.
 import server/scenarios { CommandResult, read_file, run_command, write_file }
 
-const hall = "east 22\nnorth 13\nwest 22\nsouth 13\n"
+const key = "+-+\n| |\n+ +-+\n"
+const hall = "east 8\nnorth 5\nwest 8\nsouth 5\n"
 
 fn with_tool(scene: fn()) {
-  scenarios.run(main, autostart: false, files: [("hall", hall)], scene)
+  scenarios.run(main, autostart: false, files: [("key", key), ("hall", hall)], scene)
 }
 
 fn refused(exit_code: u8, message: Str) -> CommandResult {
@@ -13,12 +14,15 @@ fn refused(exit_code: u8, message: Str) -> CommandResult {
 
 test "the picture is printed, or saved" with scenarios {
   with_tool(() => {
-    printed = run_command("hall")
+    printed = run_command("key hall")
     expect printed.exit_code == 0
-    expect printed.stdout.contains(`<path id="floor" d="M3,16 25,16 25,3 3,3Z"`)
-    expect printed.stdout.contains(`<path id="border" d="M3,16 24,16 24,4 3,4Z"`)
+    expect printed.stdout.contains(`<path id="floor" d="M3,8 11,8 11,3 3,3Z"`)
+    expect printed.stdout.contains(
+      `<path id="border" d="M3,8 4,8 4,7 5,7 5,8 6,8 6,7 7,7 7,8 8,8 8,7 9,7 9,8 10,8 10,4 9,4 9,5 `
+        + `8,5 8,4 7,4 7,5 6,5 6,4 5,4 5,5 4,5 4,4 3,4Z"`
+    )
 
-    expect run_command("hall -o out.svg") == CommandResult { stderr: printed.stderr }
+    expect run_command("key hall -o out.svg") == CommandResult { stderr: printed.stderr }
     expect read_file("out.svg") == printed.stdout
   })
 }
@@ -26,18 +30,21 @@ test "the picture is printed, or saved" with scenarios {
 test "a byte-order mark is ignored" with scenarios {
   with_tool(() => {
     write_file("marked", "\u{feff}{hall}")
-    expect run_command("marked") == run_command("hall")
+    expect run_command("key marked") == run_command("key hall")
   })
 }
 
 test "each failure has its message and exit code" with scenarios {
   with_tool(() => {
     write_file("open", "east 3")
-    expect run_command("open")
+    expect run_command("key open")
       == refused(1, "in the room, the outline ends 3 steps east of where it starts")
-    expect run_command("x") == refused(2, `"x": no such file or folder`)
-    expect run_command("hall -o ./hall") == refused(2, "--out is one of the inputs")
+    expect run_command("hall key")
+      == refused(1, "in the repeat, line 1, column 1: expected +, -, |, a dot or a space")
+    expect run_command("key x") == refused(2, `"x": no such file or folder`)
+    expect run_command("key hall -o ./hall") == refused(2, "--out is one of the inputs")
+    expect run_command("key hall -o key") == refused(2, "--out is one of the inputs")
     expect read_file("hall") == hall
-    expect run_command("hall -o missing/out.svg").exit_code == 3
+    expect run_command("key hall -o missing/out.svg").exit_code == 3
   })
 }

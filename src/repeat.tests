@@ -1,12 +1,11 @@
+import ./samples { spiral, twist }
+
 fn spelled(moves: [Heading]) -> Text { moves.map(move => "{move.name[..1]}").join("") }
 
 fn refusal(drawing: Str) -> Text {
   _ = Repeat.parse(drawing) catch e { return e.message() }
   "accepted"
 }
-
-const spiral: Str = embed "../examples/spiral.key"
-const twist: Str = embed "../examples/twist.key"
 
 test "the classic spiral" {
   repeat = Repeat.parse(spiral)

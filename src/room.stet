@@ -181,6 +181,11 @@ pub fn Wall.square(self, along: Int, depth: Int) -> Point {
   first.moved(@heading, along).moved(inward, depth)
 }
 
+pub fn Wall.along(self, square: Point) -> Int {
+  first = @square(0, 0)
+  (square.x - first.x) * @heading.dx + (square.y - first.y) * @heading.dy
+}
+
 pub fn Wall.strip(self, from: Int, to: Int, depth: Int) -> Area {
   Area.between(@square(from, 0), @square(to, depth))
 }
