@@ -1,5 +1,6 @@
 // Holds finished lines to the rules, by measuring them without the layout's own geometry.
 import random
+import ./corners { Pieces }
 import ./grid { Heading, Point }
 import ./layout
 import ./room { Room }
@@ -34,6 +35,15 @@ fn expect_closed_and_apart(points: [Point]) {
   }
 }
 
+fn expect_path(measured: [(Int, Int)], start: (Int, Int), moves: [Heading]) {
+  first = measured.find(start) else panic("the line misses {start}")
+  var at = start
+  for index, move in moves {
+    at = (at.0 + move.dx, at.1 + move.dy)
+    expect measured[(first + index + 1) % measured.size] == at
+  }
+}
+
 // The line has to hold the row's connectors and whole hooks, one straight after another.
 fn expect_row(measured: [(Int, Int)], row: Row, repeat: Repeat) {
   var moves = List<Heading>()
@@ -42,20 +52,33 @@ fn expect_row(measured: [(Int, Int)], row: Row, repeat: Repeat) {
     moves.grow_by(connector, :east)
   }
 
-  var at = (row.span.start, repeat.baseline)
-  first = measured.find(at) else panic("the line misses the start of a row")
-  for index, move in moves {
-    at = (at.0 + move.dx, at.1 + move.dy)
-    expect measured[(first + index + 1) % measured.size] == at
-  }
+  expect_path(measured, (row.span.start, repeat.baseline), moves)
 }
 
 fn expect_side(points: [Point], side: Side, repeat: Repeat) {
   measured = points.map(point => measure(side.wall, point))
   passed = Set.of(measured.filter(at => 0 <= at.1 <= repeat.height).map(at => at.0))
-  for along in repeat.baseline..side.wall.length - repeat.baseline { expect passed.has(along) }
+
+  // The line passes all of the wall, except that a piece needn't fill an inside corner's square.
+  wall = side.wall
+  from = if wall.first_corner == :inside and side.first_piece is not none {
+    repeat.height
+  } else {
+    0
+  }
+
+  short = if wall.last_corner == :inside and side.last_piece is not none {
+    repeat.height
+  } else {
+    0
+  }
+
+  for along in from..wall.length - short { expect passed.has(along) }
 
   for row in side.rows { expect_row(measured, row, repeat) }
+  if side.last_piece is some(piece) {
+    expect_path(measured, (side.span().end, repeat.baseline), piece.moves)
+  }
 
   connectors = side.rows.filter(row => row.hooks() > 0).flat_map(row => row.connectors)
   if connectors.min() is some(shortest) {
@@ -64,8 +87,8 @@ fn expect_side(points: [Point], side: Side, repeat: Repeat) {
   }
 }
 
-fn expect_rules(room: Room, repeat: Repeat) -> List<Side> {
-  sides = layout.plan(room, repeat)
+fn expect_rules(room: Room, repeat: Repeat, pieces: Pieces) -> List<Side> {
+  sides = layout.plan(room, repeat, pieces)
   points = trace_line(sides, repeat).points
   expect_closed_and_apart(points)
   expect points.all(point => is_on_floor(room, point))
@@ -75,29 +98,65 @@ fn expect_rules(room: Room, repeat: Repeat) -> List<Side> {
   sides
 }
 
-fn hook_counts(room: Room, drawing: Str) -> List<Int> {
-  expect_rules(room, Repeat.parse(drawing)).map(side => side.rows.sum(row => row.hooks()))
+fn quick_pieces(repeat: Repeat) -> Pieces { corners.find_pieces(repeat, effort: 20_000) }
+
+// For each wall, gives its number of hooks, and then @ for a corner piece or L for a plain bend.
+fn summary(room: Room) -> Text {
+  repeat = Repeat.parse(samples.spiral)
+  expect_rules(room, repeat, corners.find_pieces(repeat))
+    .map(
+      side => "{side.rows.sum(row => row.hooks())}{if side.last_piece is none { "L" } else { "@" }}"
+    )
+    .join(" ")
 }
 
 test "any repeat goes around any room" (seed: u64) {
   var rng = random.new(seed)
   repeat = samples.random_repeat(edit rng)
-  for _ in 0..5 { _ = expect_rules(samples.random_room(edit rng), repeat) }
+  pieces = quick_pieces(repeat)
+  for _ in 0..5 {
+    _ = expect_rules(samples.random_room(edit rng), repeat, pieces)
+  }
+}
+
+test "with space to spare, every corner has its piece and every wall is full" (seed: u64) {
+  var rng = random.new(seed)
+  repeat = samples.random_repeat(edit rng)
+  pieces = quick_pieces(repeat)
+  room = samples.random_room(edit rng, unit: 4 * repeat.height + rng.between(5, 9))
+  for side in expect_rules(room, repeat, pieces) {
+    expect side.first_piece == pieces.at(side.wall.first_corner)
+    expect side.last_piece == pieces.at(side.wall.last_corner)
+    expect side.rows.map(row => row.span) == [side.span()]
+
+    spare = side.rows[0].connectors.sum(length => length - repeat.connector)
+    expect spare < repeat.width + repeat.connector
+  }
 }
 
 test "the sample repeats go around every small rectangle" {
   repeat = Repeat.parse(each(samples.spiral, samples.hook, samples.tee, samples.twist))
+  pieces = quick_pieces(repeat)
   for width in 2..20 {
-    for height in 2..20 { _ = expect_rules(samples.rectangle(width, height), repeat) }
+    for height in 2..20 {
+      _ = expect_rules(samples.rectangle(width, height), repeat, pieces)
+    }
   }
 }
 
 test "walls that are too short for a hook get plain runs" {
-  expect hook_counts(samples.rectangle(6, 6), samples.spiral) == [0, 0, 0, 0]
-  expect hook_counts(samples.rectangle(32, 10), samples.spiral) == [6, 0, 6, 0]
+  expect summary(samples.rectangle(6, 6)) == "0L 0L 0L 0L"
+  expect summary(samples.rectangle(32, 14)) == "4@ 0@ 4@ 0@"
+  expect summary(samples.rectangle(32, 15)) == "4@ 1@ 4@ 1@"
 }
 
 test "a passage with room for one band has hooks on one side" {
-  expect hook_counts(samples.rectangle(32, 6), samples.spiral) == [6, 0, 0, 0]
-  expect hook_counts(samples.rectangle(32, 5), samples.spiral) == [0, 0, 0, 0]
+  expect summary(samples.rectangle(32, 10)) == "4@ 0@ 4@ 0@"
+  expect summary(samples.rectangle(32, 6)) == "6L 0L 0L 0L"
+  expect summary(samples.rectangle(32, 5)) == "0L 0L 0L 0L"
+}
+
+test "a shallow alcove is reached by plain bends" {
+  outline = "east 20\nsouth 2\neast 20\nnorth 2\neast 20\nnorth 25\nwest 60\nsouth 25"
+  expect summary(Room.parse(outline)) == "3L 0L 3L 0L 3@ 3@ 10@ 3@"
 }

@@ -14,11 +14,18 @@ pub data Piece { moves: List<Heading>, before: Int, after: Int }
 
 pub data Pieces { inside: Piece, outside: Piece }
 
+pub fn Pieces.at(self, corner: Corner) -> Piece {
+  match corner {
+    :inside => @inside
+    :outside => @outside
+  }
+}
+
 // These are on the scale of `Likeness`, where it costs 1 to stretch a stroke by a step.
 const density_cost = 2  // for each point too many or too few, beside the hook's share of its area
 const column_cost = 1   // for each column that's taken from a wall
 
-// This much takes a second or so. A larger hook gets a narrower search, and not a longer one.
+// This much takes well under a second. A larger hook gets a narrower search, and not a longer one.
 const default_effort = 4_000_000
 
 pub fn find_pieces(repeat: Repeat, effort: Int = default_effort) -> Pieces {
@@ -187,8 +194,11 @@ fn Draft.add_extensions(self, edit drafts: List<Draft>, site: Site, model: Model
       at += site.offset(heading)
       length += 1
       is_free[at] = false
-      reachable = if at == site.goal { 0 } else { site.count_reachable(at, is_free) else break }
-      if at != site.goal and not site.can_turn(at, heading, is_free) { continue }
+      var reachable = 0
+      if at != site.goal {
+        reachable = site.count_reachable(at, copy is_free) else break
+        if not site.can_turn(at, heading, is_free) { continue }
+      }
 
       stroke = Stroke { turn, length }
       likeness = @likeness.after(stroke, model.strokes)

@@ -3,6 +3,7 @@ import cli
 import io
 import system
 import ./border
+import ./corners
 import ./layout
 import ./repeat { Repeat }
 import ./room { Room }
@@ -39,7 +40,7 @@ fn run(options: Options) {
   repeat = Repeat.parse(drawing) catch e { fail Failure.bad_input("in the repeat, {e.message()}") }
   room = Room.parse(outline) catch e { fail Failure.bad_input("in the room, {e.message()}") }
 
-  sides = layout.plan(room, repeat)
+  sides = layout.plan(room, repeat, corners.find_pieces(repeat))
   picture = svg.draw(room, border.trace_line(sides, repeat))
   io.save_or_print(options.out?.path(), add => add(picture)) catch e {
     fail Failure.write_failed("couldn't write the picture: {e}")

@@ -18,8 +18,8 @@ test "the picture is printed, or saved" with scenarios {
     expect printed.exit_code == 0
     expect printed.stdout.contains(`<path id="floor" d="M3,8 11,8 11,3 3,3Z"`)
     expect printed.stdout.contains(
-      `<path id="border" d="M3,8 4,8 4,7 5,7 5,8 6,8 6,7 7,7 7,8 8,8 8,7 9,7 9,8 10,8 10,4 9,4 9,5 `
-        + `8,5 8,4 7,4 7,5 6,5 6,4 5,4 5,5 4,5 4,4 3,4Z"`
+      `<path id="border" d="M4,8 5,8 5,7 6,7 6,8 7,8 7,7 8,7 8,8 9,8 9,7 10,7 10,5 9,5 9,4 8,4 8,5 `
+        + `7,5 7,4 6,4 6,5 5,5 5,4 4,4 4,5 3,5 3,7 4,7Z"`
     )
 
     expect run_command("key hall -o out.svg") == CommandResult { stderr: printed.stderr }

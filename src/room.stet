@@ -192,7 +192,7 @@ pub fn Wall.strip(self, from: Int, to: Int, depth: Int) -> Area {
 
 // A wall's track is the row of squares beside it, where a plain run goes. At an outside corner it
 // runs one square past the wall, to meet the next track.
-pub fn Wall.track(self) -> Area { @strip(@track_start(), @track_end(), 0) }
+pub fn Wall.track(self) -> Area { @band(0) }
 
 pub fn Wall.track_start(self) -> Int {
   if @first_corner == :inside { 0 } else { -1 }
@@ -201,3 +201,5 @@ pub fn Wall.track_start(self) -> Int {
 pub fn Wall.track_end(self) -> Int {
   if @last_corner == :inside { @length - 1 } else { @length }
 }
+
+pub fn Wall.band(self, depth: Int) -> Area { @strip(@track_start(), @track_end(), depth) }
