@@ -1,8 +1,9 @@
 // Draws the line that a layout describes.
-import ./layout { Row, Side }
+import ./layout { Side }
 import ./line { ClosedLine, Pen }
 import ./repeat { Repeat }
 import ./room { Wall }
+import ./spacing { Row }
 
 // A square, given by how far along a wall it is and how far out from it.
 data Station { along: Int, depth: Int }

@@ -160,3 +160,8 @@ test "a shallow alcove is reached by plain bends" {
   outline = "east 20\nsouth 2\neast 20\nnorth 2\neast 20\nnorth 25\nwest 60\nsouth 25"
   expect summary(Room.parse(outline)) == "3L 0L 3L 0L 3@ 3@ 10@ 3@"
 }
+
+test "hooks carry on past a partition that nearly reaches the wall" {
+  outline = "east 60\nnorth 25\nwest 24\nsouth 22\nwest 4\nnorth 22\nwest 32\nsouth 25"
+  expect summary(Room.parse(outline)) == "8@ 3@ 2@ 3L 0L 3@ 4@ 3@"
+}

@@ -5,15 +5,7 @@ import ./corners { Piece, Pieces }
 import ./grid { Area }
 import ./repeat { Repeat }
 import ./room { Room, Wall }
-import ./spacing
-
-// The squares along a wall from `start` to `end`, both included.
-pub data Span { start: Int, end: Int }
-
-// Hooks along a wall, with a connector before, between and after them.
-pub data Row { span: Span, connectors: List<Int> }
-
-pub fn Row.hooks(self) -> Int { @connectors.size - 1 }
+import ./spacing { Row, Span }
 
 // The line runs plain along any part of the wall that has no row, and bends plainly at a corner
 // that has no piece.
@@ -125,14 +117,10 @@ fn shadow(wall: Wall, area: Area) -> Span {
   Span { start: min(a, b), end: max(a, b) }
 }
 
-fn Span.length(self) -> Int { @end - @start }
-
 fn fill(side: Side, blocked: [Span], repeat: Repeat) -> List<Row> {
-  span = clear_spans(side, blocked, repeat).max_by(span => span.length()) else return []
-  row = Row { span, connectors: spacing.spread(span.length(), repeat.width, repeat.connector) }
+  rows = spacing.fit_rows(clear_spans(side, blocked, repeat), repeat.width, repeat.connector)
 
   // From one corner piece to the next, even a plain run stays on the baseline.
-  joins_pieces =
-    side.first_piece is not none and side.last_piece is not none and span == side.span()
-  if row.hooks() > 0 or joins_pieces { [row] } else { [] }
+  has_pieces = side.first_piece is not none and side.last_piece is not none
+  rows.filter(row => row.hooks() > 0 or (has_pieces and row.span == side.span()))
 }

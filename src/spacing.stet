@@ -1,9 +1,75 @@
 // Fits whole hooks into a stretch of wall, with a connector before, between and after them.
 import ./repeat { Steps }
 
+// The squares along a wall from `start` to `end`, both included.
+pub data Span { start: Int, end: Int }
+
+pub fn Span.length(self) -> Int { @end - @start }
+
+// Hooks along a wall, with a connector before, between and after them.
+pub data Row { span: Span, connectors: List<Int> }
+
+pub fn Row.hooks(self) -> Int { @connectors.size - 1 }
+
+spec fn is_whole(row: Row, hook_width: Int) -> Bool {
+  row.connectors.size >= 1
+    and (row.connectors.size - 1) * hook_width + row.connectors.sum()
+      == row.span.end - row.span.start
+}
+
+spec fn is_within_a_step(row: Row, other: Row) -> Bool {
+  every a in row.connectors {
+    every b in other.connectors { a - b <= 1 }
+  }
+}
+
+// Takes the clear spans of one wall, in order. There's only one, unless something comes too close
+// to the wall. The longest is filled from end to end, and the others copy its spacing.
+pub fn fit_rows(spans: [Span], hook_width: Steps, shortest: Steps) -> List<Row> {
+  // No hook is chopped off, and all the connectors on the wall differ by at most one step.
+  claim every row in result { is_whole(row, hook_width) }
+  claim every row in result {
+    every other in result { is_within_a_step(row, other) }
+  }
+
+  longest = spans.find_max_by(span => span.length()) else return []
+  connectors = spread(spans[longest].length(), hook_width, shortest)
+  connector = connectors.min() else panic("a span has at least one connector")
+
+  var rows = List<Row>()
+  for index, span in spans {
+    invariant every row in rows { is_whole(row, hook_width) }
+    invariant every row in rows {
+      every length in row.connectors { connector <= length <= connector + 1 }
+    }
+
+    if index == longest {
+      rows.push(Row { span, connectors })
+    } else if matching_row(span, hook_width, connector, at_start: index < longest) is some(row) {
+      rows.push(row)
+    }
+  }
+
+  rows
+}
+
+// The row keeps to one end of the span, and leaves the rest to the plain run at the other.
+fn matching_row(span: Span, hook_width: Steps, connector: Steps, at_start: Bool) -> Row? {
+  claim if result is some(row) {
+    is_whole(row, hook_width) and every length in row.connectors { length == connector }
+  }
+
+  hooks = hooks_that_fit(span.length(), hook_width, connector)
+  if hooks == 0 { return none }
+
+  length = hooks * (hook_width + connector) + connector
+  start = if at_start { span.start } else { span.end - length }
+  Row { span: Span { start, end: start + length }, connectors: List.filled(hooks + 1, connector) }
+}
+
 // Returns the connectors' lengths, so there's one more than there are hooks. If no hook fits, the
 // only one is a plain run from end to end.
-pub fn spread(span: Steps, hook_width: Steps, shortest: Steps) -> List<Int> {
+fn spread(span: Steps, hook_width: Steps, shortest: Steps) -> List<Int> {
   // Whole hooks and their connectors fill the span exactly.
   claim result.size >= 1 and (result.size - 1) * hook_width + result.sum() == span
 
@@ -23,7 +89,7 @@ pub fn spread(span: Steps, hook_width: Steps, shortest: Steps) -> List<Int> {
   share(span - hooks * hook_width, hooks + 1)
 }
 
-pub fn hooks_that_fit(span: Steps, hook_width: Steps, connector: Steps) -> Int {
+fn hooks_that_fit(span: Steps, hook_width: Steps, connector: Steps) -> Int {
   if span < connector { 0 } else { (span - connector) / (hook_width + connector) }
 }
 
@@ -63,4 +129,10 @@ test "a span that's too short for a hook is one plain run" {
   expect spread(6, 4, 1) == [1, 1]
   expect spread(5, 4, 1) == [5]
   expect spread(1, 4, 3) == [1]
+}
+
+test "shorter spans on the same wall copy the longest one's spacing" {
+  spans = [(0, 11), (13, 31), (33, 36), (38, 53)].map(((start, end)) => Span { start, end })
+  expect fit_rows(spans, 4, 1).map(row => "{row.span.start} to {row.span.end}: {row.connectors}")
+    == ["0 to 11: [1, 1, 1]", "13 to 31: [2, 1, 2, 1]", "42 to 53: [1, 1, 1]"]
 }
