@@ -7,6 +7,7 @@ import ./corners
 import ./layout
 import ./repeat { Repeat }
 import ./room { Room }
+import ./schedule
 import ./svg
 
 // Runs an unbroken key border around a room, and draws it as SVG.
@@ -41,10 +42,14 @@ fn run(options: Options) {
   room = Room.parse(outline) catch e { fail Failure.bad_input("in the room, {e.message()}") }
 
   sides = layout.plan(room, repeat, corners.find_pieces(repeat))
-  picture = svg.draw(room, border.trace_line(sides, repeat))
+  line = border.trace_line(sides, repeat)
+  picture = svg.draw(room, line)
   io.save_or_print(options.out?.path(), add => add(picture)) catch e {
     fail Failure.write_failed("couldn't write the picture: {e}")
   }
+
+  // This goes to standard error, so that it can't end up in the picture.
+  io.print_error(schedule.describe(sides, line))
 }
 
 fn report_error(exit_code: u8, message: Str) -> u8 {

@@ -27,6 +27,23 @@ test "the picture is printed, or saved" with scenarios {
   })
 }
 
+test "the schedule lists the walls in the outline's order" with scenarios {
+  with_tool(() => {
+    write_file("ell", "# clockwise\nnorth 9\neast 3\nsouth 2\neast 6\nsouth 7\nwest 9")
+    expect run_command("key ell").stderr == """
+      line  length  repeats  plain  corner pieces  connectors
+         2       9        3      0              1  4 of 1 step
+         3       3        0      2              0  none
+         4       2        0      2              0  none
+         5       6        2      0              1  3 of 1 step
+         6       7        1      0              2  1 of 1 step, 1 of 2 steps
+         7       9        2      0              2  2 of 1 step, 1 of 2 steps
+      8 repeats, and pieces at 3 of 6 corners, in one line of 48 steps
+
+      """
+  })
+}
+
 test "a byte-order mark is ignored" with scenarios {
   with_tool(() => {
     write_file("marked", "\u{feff}{hall}")
