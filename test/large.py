@@ -1,0 +1,66 @@
+#!/usr/bin/env python3
+"""Runs large inputs through the built program, $PROGRAM, and checks the line in each picture."""
+import os
+import subprocess
+import time
+from xml.etree import ElementTree
+
+
+def walk(corners):
+    """Returns every grid point on the straight strokes that join the corners."""
+    points = [corners[0]]
+    for goal_x, goal_y in corners[1:]:
+        x, y = points[-1]
+        assert x == goal_x or y == goal_y, "a stroke is slanted"
+        dx, dy = (goal_x > x) - (goal_x < x), (goal_y > y) - (goal_y < y)
+        steps = abs(goal_x - x) + abs(goal_y - y)
+        points += [(x + dx * i, y + dy * i) for i in range(1, steps + 1)]
+    return points
+
+
+def spiral(size):
+    """Draws the classic meander, `size` steps high. The size is even."""
+    inward = [size, size] + list(range(size - 1, 0, -1))
+    outward = [1] + list(range(1, size + 1))
+    corners, (dx, dy) = [(0, 0)], (0, 2)
+    for index, length in enumerate(inward + outward):
+        x, y = corners[-1]
+        corners.append((x + dx * length, y + dy * length))
+        dx, dy = (dy, -dx) if index < len(inward) else (-dy, dx)
+
+    rows = [[" "] * (2 * size + 3) for _ in range(2 * size + 1)]
+    for x, y in walk(corners):
+        rows[y][x] = "|" if y % 2 else "-" if x % 2 else "+"
+    return "\n".join("".join(row) for row in reversed(rows))
+
+
+def rectangle(width, height):
+    return f"east {width}\nnorth {height}\nwest {width}\nsouth {height}\n"
+
+
+def gallery(alcoves):
+    bay = "east 21\nsouth 17\neast 22\nnorth 17\n"
+    return bay * alcoves + f"east 20\nnorth 40\nwest {43 * alcoves + 20}\nsouth 40\n"
+
+
+def check(name, repeat, room, corners):
+    for path, text in [("repeat", repeat), ("room", room)]:
+        with open(path, "w") as file:
+            file.write(text)
+
+    started = time.monotonic()
+    command = [os.environ["PROGRAM"], "repeat", "room"]
+    result = subprocess.run(command, capture_output=True, text=True, check=True)
+    print(f"{name}: {time.monotonic() - started:.1f} s")
+
+    path = ElementTree.fromstring(result.stdout).find("*[@id='border']").get("d")
+    assert path.count("M") == 1 and path.endswith("Z"), "it isn't one closed path"
+    turns = [tuple(map(int, pair.split(","))) for pair in path[1:-1].split()]
+    points = walk(turns + turns[:1])[1:]
+    assert len(set(points)) == len(points), "the line touches itself"
+    assert f"at {corners} of {corners} corners, in one line of {len(points)} steps" in result.stderr
+
+
+check("long walls", spiral(4), rectangle(50_000, 30_001), corners=4)
+check("many walls", spiral(4), gallery(1000), corners=4004)
+check("a large repeat", spiral(30), rectangle(200, 170), corners=4)
