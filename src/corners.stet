@@ -175,12 +175,18 @@ fn search(site: Site, model: Model, effort: Int) -> Found {
       found.push(Found { strokes: done.strokes, cost: done.cost, site })
     }
 
-    longer.retain(draft => draft.at != site.goal)
+    to_beat = found.map(path => path.cost).min() else Int.max_value()
+    longer.retain(draft => draft.at != site.goal and draft.least_cost(site) < to_beat)
     longer.truncate(beam_width)
     drafts = longer
   }
 
   found.min_by(path => path.cost) else panic("every draft can reach the goal")
+}
+
+// However the draft goes on, it will cost at least this much.
+fn Draft.least_cost(self, site: Site) -> Int {
+  @likeness.least_distance() + density_cost * max(@steps - site.wanted_steps, 0)
 }
 
 // Adds each way to draw one more stroke. It ends where the path can turn, or at the goal, so a

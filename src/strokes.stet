@@ -66,6 +66,11 @@ pub fn Likeness.after(self, drawn: Stroke, model: [Stroke]) -> Likeness {
 
 pub fn Likeness.distance(self) -> Int { @costs[@costs.size - 1] }
 
+// However the path goes on, the distance will be at least this.
+pub fn Likeness.least_distance(self) -> Int {
+  @costs.min() else panic("there's always a first cost")
+}
+
 // Guesses what the distance will be once the path has gone this many more steps.
 pub fn Likeness.forecast(self, steps: Int, model: [Stroke]) -> Int {
   var best = @distance() + steps, rest = 0

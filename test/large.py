@@ -34,6 +34,11 @@ def spiral(size):
     return "\n".join("".join(row) for row in reversed(rows))
 
 
+def battlement(width, height):
+    top, side = "+" + "-" * (2 * width - 1) + "+\n", "|" + " " * (2 * width - 1) + "|\n"
+    return top + side * 2 * height
+
+
 def rectangle(width, height):
     return f"east {width}\nnorth {height}\nwest {width}\nsouth {height}\n"
 
@@ -64,3 +69,4 @@ def check(name, repeat, room, corners):
 check("long walls", spiral(4), rectangle(50_000, 30_001), corners=4)
 check("many walls", spiral(4), gallery(1000), corners=4004)
 check("a large repeat", spiral(30), rectangle(200, 170), corners=4)
+check("a large, sparse repeat", battlement(40, 41), rectangle(200, 170), corners=4)
