@@ -17,6 +17,11 @@ spec fn is_whole(row: Row, hook_width: Int) -> Bool {
       == row.span.end - row.span.start
 }
 
+spec fn is_full(row: Row, hook_width: Int, shortest: Int) -> Bool {
+  count = row.connectors.size
+  count * hook_width + (count + 1) * shortest > row.span.end - row.span.start
+}
+
 spec fn is_within_a_step(row: Row, other: Row) -> Bool {
   every a in row.connectors {
     every b in other.connectors { a - b <= 1 }
@@ -32,6 +37,20 @@ pub fn fit_rows(spans: [Span], hook_width: Steps, shortest: Steps) -> List<Row> 
     every other in result { is_within_a_step(row, other) }
   }
 
+  // No connector beside a hook is shorter than was drawn.
+  claim every row in result {
+    if row.connectors.size > 1 {
+      every length in row.connectors { length >= shortest }
+    }
+  }
+
+  // A longest span has a row from end to end, with all the hooks that fit.
+  claim spans.is_empty() or any row in result {
+    spans.has(row.span)
+      and is_full(row, hook_width, shortest)
+      and every span in spans { span.end - span.start <= row.span.end - row.span.start }
+  }
+
   longest = spans.find_max_by(span => span.length()) else return []
   connectors = spread(spans[longest].length(), hook_width, shortest)
   connector = connectors.min() else panic("a span has at least one connector")
@@ -39,6 +58,11 @@ pub fn fit_rows(spans: [Span], hook_width: Steps, shortest: Steps) -> List<Row> 
   var rows = List<Row>()
   for index, span in spans {
     invariant every row in rows { is_whole(row, hook_width) }
+    invariant if index > longest { rows.has(Row { span: spans[longest], connectors }) }
+    invariant if connectors.size == 1 {
+      every row in rows { row.connectors.size == 1 }
+    }
+
     invariant every row in rows {
       every length in row.connectors { connector <= length <= connector + 1 }
     }
@@ -58,6 +82,8 @@ fn matching_row(span: Span, hook_width: Steps, connector: Steps, at_start: Bool)
   claim if result is some(row) {
     is_whole(row, hook_width) and every length in row.connectors { length == connector }
   }
+
+  claim if span.length() <= connector { result is none }
 
   hooks = hooks_that_fit(span.length(), hook_width, connector)
   if hooks == 0 { return none }
