@@ -13,3 +13,21 @@
 4. A wall that's too short for a hook gets a plain run, and one with room gets all the hooks that fit.
 5. The border stays on the floor, and goes along every wall, into every alcove.
 6. A corner piece carries the line on from one wall's repeats to the next wall's.
+
+## Other rules
+- The line runs through the middles of the floor's grid squares, and the repeat's bottom row is in the
+  squares beside the wall. There's no margin.
+- The repeat reads left to right on the south wall, whichever way the outline was walked.
+- Lines of the outline that go the same way in a row are one wall, as are the last and the first.
+- A wall's length is a whole number below 2^31. Memory runs out long before that, at about 50 bytes for
+  each step of the line.
+- A repeat that's drawn with no connector gets one of a single step.
+- There's a connector at each end of a row of hooks too, and those count in rule 3.
+- All inside corners have the same piece, and so do all outside corners.
+- A corner is a plain bend if its piece would reach into a third wall's band, or into another piece.
+  The hooks on its walls may then run up to the bend.
+- Where two walls' hooks would need the same floor, the longer wall gets it.
+- If a narrow place splits a wall, its longest clear stretch is filled from end to end. The others
+  copy that stretch's shortest connector, and leave what's over to the plain run.
+- A plain run goes along the wall. Only one that joins two corner pieces stays on the connectors' row.
+- `--out` may not name one of the inputs.
