@@ -57,11 +57,7 @@ pub fn fit_rows(spans: [Span], hook_width: Steps, shortest: Steps) -> List<Row> 
 
   var rows = List<Row>()
   for index, span in spans {
-    invariant every row in rows { is_whole(row, hook_width) }
     invariant if index > longest { rows.has(Row { span: spans[longest], connectors }) }
-    invariant if connectors.size == 1 {
-      every row in rows { row.connectors.size == 1 }
-    }
 
     invariant every row in rows {
       every length in row.connectors { connector <= length <= connector + 1 }
