@@ -1,6 +1,7 @@
 // Holds finished lines to the rules, by measuring them without the layout's own geometry.
 import random
 import ./corners { Pieces }
+import ./drawings { Drawing }
 import ./grid { Heading, Point }
 import ./layout
 import ./room { Room }
@@ -87,13 +88,15 @@ fn expect_side(points: [Point], side: Side, repeat: Repeat) {
   }
 }
 
-fn expect_rules(room: Room, repeat: Repeat, pieces: Pieces) -> List<Side> {
+// The program gets the drawing's text, and its line is held to what was drawn.
+fn expect_rules(room: Room, drawing: Drawing, pieces: Pieces) -> List<Side> {
+  repeat = Repeat.parse(drawing.text)
   sides = layout.plan(room, repeat, pieces)
   points = trace_line(sides, repeat).points
   expect_closed_and_apart(points)
   expect points.all(point => is_on_floor(room, point))
   expect sides.map(side => side.wall) == room.walls
-  for side in sides { expect_side(points, side, repeat) }
+  for side in sides { expect_side(points, side, drawing.repeat) }
 
   sides
 }
@@ -102,8 +105,8 @@ fn quick_pieces(repeat: Repeat) -> Pieces { corners.find_pieces(repeat, effort: 
 
 // For each wall, gives its number of hooks, and then @ for a corner piece or L for a plain bend.
 fn summary(room: Room) -> Text {
-  repeat = Repeat.parse(samples.spiral)
-  expect_rules(room, repeat, corners.find_pieces(repeat))
+  spiral = samples.spiral()
+  expect_rules(room, spiral, corners.find_pieces(spiral.repeat))
     .map(
       side => "{side.rows.sum(row => row.hooks())}{if side.last_piece is none { "L" } else { "@" }}"
     )
@@ -112,19 +115,20 @@ fn summary(room: Room) -> Text {
 
 test "any repeat goes around any room" (seed: u64) {
   var rng = random.new(seed)
-  repeat = samples.random_repeat(edit rng)
-  pieces = quick_pieces(repeat)
+  drawing = samples.random_drawing(edit rng)
+  pieces = quick_pieces(drawing.repeat)
   for _ in 0..5 {
-    _ = expect_rules(samples.random_room(edit rng), repeat, pieces)
+    _ = expect_rules(samples.random_room(edit rng), drawing, pieces)
   }
 }
 
 test "with space to spare, every corner has its piece and every wall is full" (seed: u64) {
   var rng = random.new(seed)
-  repeat = samples.random_repeat(edit rng)
+  drawing = samples.random_drawing(edit rng)
+  repeat = drawing.repeat
   pieces = quick_pieces(repeat)
   room = samples.random_room(edit rng, unit: 4 * repeat.height + rng.between(5, 9))
-  for side in expect_rules(room, repeat, pieces) {
+  for side in expect_rules(room, drawing, pieces) {
     expect side.first_piece == pieces.at(side.wall.first_corner)
     expect side.last_piece == pieces.at(side.wall.last_corner)
     expect side.rows.map(row => row.span) == [side.span()]
@@ -135,11 +139,11 @@ test "with space to spare, every corner has its piece and every wall is full" (s
 }
 
 test "the sample repeats go around every small rectangle" {
-  repeat = Repeat.parse(each(samples.spiral, samples.hook, samples.tee, samples.twist))
-  pieces = quick_pieces(repeat)
+  drawing = each(samples.spiral(), samples.hook(), samples.tee(), samples.twist())
+  pieces = quick_pieces(drawing.repeat)
   for width in 2..20 {
     for height in 2..20 {
-      _ = expect_rules(samples.rectangle(width, height), repeat, pieces)
+      _ = expect_rules(samples.rectangle(width, height), drawing, pieces)
     }
   }
 }

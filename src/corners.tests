@@ -32,7 +32,7 @@ fn picture(piece: Piece, corner: Corner) -> Text {
 }
 
 test "the classic spiral keeps winding in and out at both kinds of corner" {
-  pieces = find_pieces(Repeat.parse(samples.spiral))
+  pieces = find_pieces(samples.spiral().repeat)
   expect picture(pieces.inside, :inside) == """
               |
       +-+-+-+ +
@@ -89,7 +89,7 @@ fn expect_joins_the_walls(piece: Piece, corner: Corner, repeat: Repeat) {
 
 test "even the narrowest search joins one baseline to the next, within the band" (seed: u64) {
   var rng = random.new(seed)
-  repeat = samples.random_repeat(edit rng)
+  repeat = samples.random_drawing(edit rng).repeat
   pieces = find_pieces(repeat, effort: rng.below(20_000))
   expect_joins_the_walls(pieces.inside, :inside, repeat)
   expect_joins_the_walls(pieces.outside, :outside, repeat)

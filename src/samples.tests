@@ -1,13 +1,29 @@
 // Repeats and rooms for the tests.
 import random
-import ./grid { Heading, Point }
-import ./repeat { Repeat }
+import ./drawings { Drawing }
+import ./grid { Area, Heading, Point }
 import ./room { Room }
 
-pub const spiral: Str = embed "../examples/spiral.key"
-pub const hook: Str = embed "../examples/hook.key"
-pub const tee: Str = embed "../examples/tee.key"
-pub const twist: Str = embed "../examples/twist.key"
+const spiral_file: Str = embed "../examples/spiral.key"
+const hook_file: Str = embed "../examples/hook.key"
+const tee_file: Str = embed "../examples/tee.key"
+const twist_file: Str = embed "../examples/twist.key"
+
+pub fn spiral() -> Drawing { example(spiral_file, "nnnneeeessswwnenwwssseeee") }
+pub fn hook() -> Drawing { example(hook_file, "nnneeesswnwsseee") }
+pub fn tee() -> Drawing { example(tee_file, "eenwwneeeeeswwseee") }
+pub fn twist() -> Drawing { example(twist_file, "nneeeeswwwseeeswwwseeeenne") }
+
+// The steps were read off each file by eye.
+fn example(text: Str, steps: Str) -> Drawing {
+  var path: List<Point> = [Point { x: 0, y: 0 }]
+  for letter in steps.bytes {
+    heading = Heading.all.first_where(way => way.name[0] == letter) else panic("it's no heading")
+    path.push(path[path.size - 1].moved(heading))
+  }
+
+  Drawing { ..(Drawing.of(path) else panic("it's no repeat")), text }
+}
 
 pub fn rectangle(width: Int, height: Int) -> Room {
   Room.parse("east {width}\nnorth {height}\nwest {width}\nsouth {height}")
@@ -52,24 +68,16 @@ fn room_of(legs: [(Heading, Int)], unit: Int) -> Room {
 }
 
 // A random walk across a small grid, whose baseline may be on any row.
-pub fn random_repeat(edit rng: random.Rng) -> Repeat {
+pub fn random_drawing(edit rng: random.Rng) -> Drawing {
   loop {
     (width, height) = (rng.between(1, 6), rng.between(1, 4))
-    var rows = List.filled(2 * height + 1, List.filled(2 * width + 1, u8(' ')))
-    var at = Point { x: 0, y: 2 * rng.between(0, height) }
-    goal = Point { x: 2 * width, y: at.y }
-    rows[at.y][at.x] = '+'
-    while at != goal {
-      ways = Heading.all.filter(way => is_blank(rows, at.moved(way, 2)))
-      way = rng.choice(ways) else break
-      middle = at.moved(way)
-      at = middle.moved(way)
-      rows[middle.y][middle.x] = if way.dx == 0 { '|' } else { '-' }
-      rows[at.y][at.x] = '+'
+    sheet = Area { low: Point { x: 0, y: 0 }, high: Point { x: width, y: height } }
+    var path: List<Point> = [Point { x: 0, y: rng.between(0, height) }]
+    goal = Point { x: width, y: path[0].y }
+    while path.last() != goal {
+      path.push(rng.choice(drawings.next_points(path, sheet)) else break)
     }
 
-    return Repeat.parse(rows.map(row => row.utf8_lossy()).join("\n")) catch _ { continue }
+    if path.last() == goal and Drawing.of(path) is some(drawing) { return drawing }
   }
 }
-
-fn is_blank(rows: [List<u8>], point: Point) -> Bool { rows.get(point.y)?.get(point.x) == ' ' }
