@@ -4,6 +4,7 @@ import ./corners { Pieces }
 import ./drawings { Drawing }
 import ./grid { Heading, Point }
 import ./layout
+import ./outlines { Outline }
 import ./room { Room }
 import ./samples
 
@@ -88,9 +89,11 @@ fn expect_side(points: [Point], side: Side, repeat: Repeat) {
   }
 }
 
-// The program gets the drawing's text, and its line is held to what was drawn.
-fn expect_rules(room: Room, drawing: Drawing, pieces: Pieces) -> List<Side> {
-  repeat = Repeat.parse(drawing.text)
+// The program gets the two texts, and its line is held to what they were meant to say.
+fn expect_rules(outline: Outline, drawing: Drawing, pieces: Pieces) -> List<Side> {
+  (room, repeat) = (Room.parse(outline.text), Repeat.parse(drawing.text))
+  outline.expect_read_as(room.walls)
+
   sides = layout.plan(room, repeat, pieces)
   points = trace_line(sides, repeat).points
   expect_closed_and_apart(points)
@@ -104,9 +107,9 @@ fn expect_rules(room: Room, drawing: Drawing, pieces: Pieces) -> List<Side> {
 fn quick_pieces(repeat: Repeat) -> Pieces { corners.find_pieces(repeat, effort: 20_000) }
 
 // For each wall, gives its number of hooks, and then @ for a corner piece or L for a plain bend.
-fn summary(room: Room) -> Text {
+fn summary(outline: Outline) -> Text {
   spiral = samples.spiral()
-  expect_rules(room, spiral, corners.find_pieces(spiral.repeat))
+  expect_rules(outline, spiral, corners.find_pieces(spiral.repeat))
     .map(
       side => "{side.rows.sum(row => row.hooks())}{if side.last_piece is none { "L" } else { "@" }}"
     )
@@ -161,11 +164,11 @@ test "a passage with room for one band has hooks on one side" {
 }
 
 test "a shallow alcove is reached by plain bends" {
-  outline = "east 20\nsouth 2\neast 20\nnorth 2\neast 20\nnorth 25\nwest 60\nsouth 25"
-  expect summary(Room.parse(outline)) == "3L 0L 3L 0L 3@ 3@ 10@ 3@"
+  outline = samples.room([(0, 0), (20, -2), (40, 0), (60, 25)])
+  expect summary(outline) == "3L 0L 3L 0L 3@ 3@ 10@ 3@"
 }
 
 test "hooks carry on past a partition that nearly reaches the wall" {
-  outline = "east 60\nnorth 25\nwest 24\nsouth 22\nwest 4\nnorth 22\nwest 32\nsouth 25"
-  expect summary(Room.parse(outline)) == "8@ 3@ 2@ 3L 0L 3@ 4@ 3@"
+  outline = samples.room([(0, 0), (60, 25), (36, 3), (32, 25)])
+  expect summary(outline) == "8@ 3@ 2@ 3L 0L 3@ 4@ 3@"
 }

@@ -1,3 +1,8 @@
+import random
+import ./drawings
+import ./outlines { Outline, Verdict }
+import ./samples
+
 fn summary(outline: Str) -> Text {
   Room.parse(outline).walls
     .map(wall => "{wall.line_number}: {wall.heading.name} {wall.length} {wall.last_corner.name}")
@@ -52,4 +57,42 @@ test "a slot or a passage that's one step wide has no room for the line" {
     "east 9\nnorth 4\nwest 4\nsouth 3\nwest 1\nnorth 3\nwest 4\nsouth 4"
   ) fails RoomError.too_narrow(1, 4)
   expect refusal("east 2\nnorth 2\nwest 2\nsouth 2") == "accepted"
+}
+
+fn expect_judged_fairly(corners: [Point], edit rng: random.Rng) {
+  match outlines.judge(corners) {
+    :good => {
+      ordered = if outlines.is_counterclockwise(corners) { corners } else { corners.reversed() }
+      outline = Outline.walked(ordered, edit rng)
+      outline.expect_read_as(Room.parse(outline.text).walls)
+    }
+    :walls_meet => expect Room.parse(outlines.text_of(corners)) fails RoomError.walls_meet(_, _)
+    :too_narrow => expect Room.parse(outlines.text_of(corners)) fails RoomError.too_narrow(_, _)
+  }
+}
+
+test "every room within 4 squares by 4 is read as it was walked, unless it's too narrow" {
+  sheet = Area { low: Point { x: 0, y: 0 }, high: Point { x: 4, y: 4 } }
+
+  // Each room is found from the west end of its lowest wall.
+  start = Point { x: each(0..4), y: 0 }
+  var waiting: List<List<Point>> = [[start, start.moved(:east)]], rng = random.new(start.x)
+  while waiting.pop() is some(path) {
+    if path.last() == start.moved(:north) {
+      expect_judged_fairly(outlines.corners_of(path), edit rng)
+      continue
+    }
+
+    for point in drawings.next_points(path, sheet) {
+      if point.y > 0 or point.x > start.x { waiting.push(path + [point]) }
+    }
+  }
+}
+
+test "a room is refused just when its walls meet or it's too narrow" (seed: u64) {
+  var rng = random.new(seed)
+  corners = samples.random_corners(edit rng)
+  for _ in 0..10 {
+    expect_judged_fairly(samples.with_wall_pushed(corners, edit rng, deepest: 16), edit rng)
+  }
 }

@@ -1,8 +1,8 @@
 // Repeats and rooms for the tests.
 import random
-import ./drawings { Drawing }
+import ./drawings { Drawing, heading_between }
 import ./grid { Area, Heading, Point }
-import ./room { Room }
+import ./outlines { Outline }
 
 const spiral_file: Str = embed "../examples/spiral.key"
 const hook_file: Str = embed "../examples/hook.key"
@@ -25,46 +25,54 @@ fn example(text: Str, steps: Str) -> Drawing {
   Drawing { ..(Drawing.of(path) else panic("it's no repeat")), text }
 }
 
-pub fn rectangle(width: Int, height: Int) -> Room {
-  Room.parse("east {width}\nnorth {height}\nwest {width}\nsouth {height}")
+pub fn rectangle(width: Int, height: Int) -> Outline { room([(0, 0), (width, height)]) }
+
+// Takes every other corner, counterclockwise. From each, a wall goes east or west.
+pub fn room(corners: [(Int, Int)]) -> Outline { Outline.of(with_corners_between(corners)) }
+
+fn with_corners_between(given: [(Int, Int)]) -> List<Point> {
+  var corners = List<Point>()
+  for index, (x, y) in given {
+    corners.extend([Point { x, y }, Point { x: given[(index + 1) % given.size].0, y }])
+  }
+
+  corners
+}
+
+// Every length is a multiple of `unit`.
+pub fn random_room(edit rng: random.Rng, unit: Int = 1) -> Outline {
+  Outline.walked(random_corners(edit rng, unit), edit rng)
 }
 
 // A rectangle with parts of its walls pushed in and out, which makes alcoves, jogs and narrow gaps.
-// Every length is a multiple of `unit`.
-pub fn random_room(edit rng: random.Rng, unit: Int = 1) -> Room {
-  (width, height) = (rng.between(2, 60 / unit + 4), rng.between(2, 60 / unit + 4))
-  var legs: List<(Heading, Int)> = [
-    (:east, width),
-    (:north, height),
-    (:west, width),
-    (:south, height),
-  ]
+pub fn random_corners(edit rng: random.Rng, unit: Int = 1) -> List<Point> {
+  size = (rng.between(2, 60 / unit + 4), rng.between(2, 60 / unit + 4))
+  var corners = with_corners_between([(0, 0), size])
   for _ in 0..rng.below(20) {
-    index = rng.below(legs.size)
-    (heading, length) = legs[index]
-    before = rng.below(length)
-    pushed = rng.between(1, length - before)
-    (way, depth) = (
-      if rng.chance(0.5) { heading.left() } else { heading.right() },
-      rng.between(1, 14 / unit + 2),
-    )
-    parts: List<(Heading, Int)> = [
-      (heading, before),
-      (way, depth),
-      (heading, pushed),
-      (way.opposite(), depth),
-      (heading, length - before - pushed),
-    ]
-    changed = legs[..index] + parts.filter(part => part.1 > 0) + legs[index + 1..]
-    _ = room_of(changed, unit) catch _ { continue }
-    legs = changed
+    changed = with_wall_pushed(corners, edit rng, deepest: 14 / unit + 2)
+
+    // No part is too narrow once its lengths are multiplied.
+    verdict = outlines.judge(changed)
+    if verdict == :good or (verdict == :too_narrow and unit > 1) {
+      corners = if outlines.is_counterclockwise(changed) { changed } else { changed.reversed() }
+    }
   }
 
-  room_of(legs, unit)
+  corners.map(corner => Point { x: corner.x * unit, y: corner.y * unit })
 }
 
-fn room_of(legs: [(Heading, Int)], unit: Int) -> Room {
-  Room.parse(legs.map(((heading, length)) => "{heading.name} {length * unit}").join("\n"))
+// The walls may then meet, or leave a gap that's too narrow.
+pub fn with_wall_pushed(corners: [Point], edit rng: random.Rng, deepest: Int) -> List<Point> {
+  index = rng.below(corners.size)
+  (from, to) = (corners[index], corners[(index + 1) % corners.size])
+  (heading, length) = (heading_between(from, to), (to.x - from.x).abs() + (to.y - from.y).abs())
+  before = rng.below(length)
+  (first, last) =
+    (from.moved(heading, before), from.moved(heading, rng.between(before + 1, length)))
+  way = if rng.chance(0.5) { heading.left() } else { heading.right() }
+  depth = rng.between(1, deepest)
+  pushed: List<Point> = [first, first.moved(way, depth), last.moved(way, depth), last]
+  outlines.corners_of(outlines.walk_around(corners[..index + 1] + pushed + corners[index + 1..]))
 }
 
 // A random walk across a small grid, whose baseline may be on any row.
