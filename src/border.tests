@@ -1,12 +1,14 @@
-// Holds finished lines to the rules, by measuring them without the layout's own geometry.
+// Holds finished pictures to the rules, by measuring them without the layout's own geometry.
 import random
 import ./corners { Pieces }
 import ./drawings { Drawing }
 import ./grid { Heading, Point }
 import ./layout
 import ./outlines { Outline }
+import ./pictures { Picture }
 import ./room { Room }
 import ./samples
+import ./svg
 
 // Returns how far along a wall a square is, and how many squares lie between them.
 fn measure(wall: Wall, square: Point) -> (Int, Int) {
@@ -16,24 +18,6 @@ fn measure(wall: Wall, square: Point) -> (Int, Int) {
     :north => (y, -x - 1)
     :west => (-x - 1, -y - 1)
     :south => (-y - 1, x)
-  }
-}
-
-// From a square of the floor, a ray to the east crosses an odd number of walls.
-fn is_on_floor(room: Room, square: Point) -> Bool {
-  crossed = room.walls.count(wall => {
-    (a, b) = (wall.start, wall.end())
-    a.x > square.x and min(a.y, b.y) <= square.y < max(a.y, b.y)
-  })
-
-  crossed % 2 == 1
-}
-
-fn expect_closed_and_apart(points: [Point]) {
-  expect Set.of(points).size == points.size
-  for index, point in points {
-    next = points[(index + 1) % points.size]
-    expect (next.x - point.x).abs() + (next.y - point.y).abs() == 1
   }
 }
 
@@ -57,12 +41,11 @@ fn expect_row(measured: [(Int, Int)], row: Row, repeat: Repeat) {
   expect_path(measured, (row.span.start, repeat.baseline), moves)
 }
 
-fn expect_side(points: [Point], side: Side, repeat: Repeat) {
-  measured = points.map(point => measure(side.wall, point))
+fn expect_side(points: [Point], wall: Wall, side: Side, repeat: Repeat) {
+  measured = points.map(point => measure(wall, point))
   passed = Set.of(measured.filter(at => 0 <= at.1 <= repeat.height).map(at => at.0))
 
   // The line passes all of the wall, except that a piece needn't fill an inside corner's square.
-  wall = side.wall
   from = if wall.first_corner == :inside and side.first_piece is not none {
     repeat.height
   } else {
@@ -89,17 +72,22 @@ fn expect_side(points: [Point], side: Side, repeat: Repeat) {
   }
 }
 
-// The program gets the two texts, and its line is held to what they were meant to say.
+// The program gets the two texts, and its picture is held to what they were meant to say.
 fn expect_rules(outline: Outline, drawing: Drawing, pieces: Pieces) -> List<Side> {
   (room, repeat) = (Room.parse(outline.text), Repeat.parse(drawing.text))
   outline.expect_read_as(room.walls)
 
   sides = layout.plan(room, repeat, pieces)
-  points = trace_line(sides, repeat).points
-  expect_closed_and_apart(points)
-  expect points.all(point => is_on_floor(room, point))
+  line = trace_line(sides, repeat)
+  picture = Picture.read(svg.draw(room, line))
+  picture.expect_border_in(outline)
+  expect picture.line.size == line.points.size
   expect sides.map(side => side.wall) == room.walls
-  for side in sides { expect_side(points, side, drawing.repeat) }
+  for wall in outline.walls {
+    side = sides.first_where(side => side.wall.line_number == wall.line_number)
+      else panic("every wall has a side")
+    expect_side(picture.line, wall, side, drawing.repeat)
+  }
 
   sides
 }

@@ -1,6 +1,9 @@
 #!/usr/bin/env python3
 """Runs large inputs through the built program, $PROGRAM, and checks the line in each picture."""
+import bisect
+import collections
 import os
+import re
 import subprocess
 import time
 from xml.etree import ElementTree
@@ -48,6 +51,30 @@ def gallery(alcoves):
     return bay * alcoves + f"east 20\nnorth 40\nwest {43 * alcoves + 20}\nsouth 40\n"
 
 
+def shown_corners(picture, name):
+    """Returns where a closed path's corners are shown, once it has been shifted."""
+    path = picture.find(f"*[@id='{name}']")
+    shift = re.fullmatch(r"translate\((\S+) (\S+)\)", path.get("transform", "translate(0 0)"))
+    dx, dy = map(float, shift.groups())
+    pairs = re.fullmatch(r"M([-\d, ]+)Z", path.get("d")).group(1).split()
+    return [(int(x) + dx, int(y) + dy) for x, y in (pair.split(",") for pair in pairs)]
+
+
+def square_of(x, y):
+    assert x % 1 == y % 1 == 0.5, "the line misses the middle of a square"
+    return int(x // 1), int(y // 1)
+
+
+def check_on_floor(squares, floor):
+    """A square is on the floor if there's an odd number of walls to its left."""
+    walls_in_row = collections.defaultdict(list)
+    for (x, y), (_, next_y) in sorted(zip(floor, floor[1:] + floor[:1])):
+        for row in range(int(min(y, next_y)), int(max(y, next_y))):
+            walls_in_row[row].append(x)
+    for x, y in squares:
+        assert bisect.bisect(walls_in_row[y], x + 0.5) % 2 == 1, "the line leaves the floor"
+
+
 def check(name, repeat, room, corners):
     for path, text in [("repeat", repeat), ("room", room)]:
         with open(path, "w") as file:
@@ -58,11 +85,11 @@ def check(name, repeat, room, corners):
     result = subprocess.run(command, capture_output=True, text=True, check=True)
     print(f"{name}: {time.monotonic() - started:.1f} s")
 
-    path = ElementTree.fromstring(result.stdout).find("*[@id='border']").get("d")
-    assert path.count("M") == 1 and path.endswith("Z"), "it isn't one closed path"
-    turns = [tuple(map(int, pair.split(","))) for pair in path[1:-1].split()]
+    picture = ElementTree.fromstring(result.stdout)
+    turns = [square_of(x, y) for x, y in shown_corners(picture, "border")]
     points = walk(turns + turns[:1])[1:]
     assert len(set(points)) == len(points), "the line touches itself"
+    check_on_floor(points, shown_corners(picture, "floor"))
     assert f"at {corners} of {corners} corners, in one line of {len(points)} steps" in result.stderr
 
 
