@@ -43,12 +43,39 @@ pub fn ClosedLine.of(points: [Point]) -> ClosedLine? {
 
 fn are_neighbors(a: Point, b: Point) -> Bool { Heading.all.any(heading => a.moved(heading) == b) }
 
+// Whether a point is halfway between the one before it and the one after it, around a loop.
+spec fn is_midway(points: [Point], index: Int) -> Bool {
+  if not 0 <= index < points.size { return false }
+
+  before = points[if index == 0 { points.size - 1 } else { index - 1 }]
+  after = points[if index == points.size - 1 { 0 } else { index + 1 }]
+  before.x + after.x == 2 * points[index].x and before.y + after.y == 2 * points[index].y
+}
+
+// Leaves out those of a loop's first `count` points that a straight stroke passes through anyway.
+spec fn without_midway_points(points: [Point], count: Int) -> [Point] {
+  if not 0 < count <= points.size { return [] }
+
+  earlier = without_midway_points(points, count - 1)
+  if is_midway(points, count - 1) { earlier } else { earlier + [points[count - 1]] }
+}
+
 // Returns the points at which the line changes direction.
 pub fn ClosedLine.turns(self) -> List<Point> {
+  // So straight strokes from turn to turn draw this very line, and cut no corner.
+  claim result == without_midway_points(@points, @points.size)
+
   var turns = List<Point>()
   for index, point in @points {
+    invariant turns == without_midway_points(@points, index)
+
     before = @points[(index - 1).floor_mod(@points.size)]
     after = @points[(index + 1) % @points.size]
+    prove before == @points[if index == 0 { @points.size - 1 } else { index - 1 }]
+    prove after == @points[if index == @points.size - 1 { 0 } else { index + 1 }]
+    prove before != after
+    prove is_one_step(before, point) and is_one_step(point, after)
+    prove is_midway(@points, index) == (before.x == after.x or before.y == after.y)
     if before.x != after.x and before.y != after.y { turns.push(point) }
   }
 
