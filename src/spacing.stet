@@ -28,6 +28,31 @@ spec fn is_within_a_step(row: Row, other: Row) -> Bool {
   }
 }
 
+spec fn is_inside(inner: Span, outer: Span) -> Bool {
+  outer.start <= inner.start <= inner.end <= outer.end
+}
+
+spec fn are_in_order(spans: [Span]) -> Bool {
+  every j in 0..spans.size {
+    every i in 0..j { spans[i].end <= spans[j].start }
+  }
+}
+
+spec fn rows_are_in_order(rows: [Row]) -> Bool {
+  every j in 0..rows.size {
+    every i in 0..j { rows[i].span.end <= rows[j].span.start }
+  }
+}
+
+// The span has a row of hooks, and what that leaves over is too short for one more.
+spec fn is_lined(span: Span, rows: [Row], hook_width: Int, connector: Int) -> Bool {
+  any row in rows {
+    is_inside(row.span, span)
+      and row.connectors.size > 1
+      and (span.end - span.start) - (row.span.end - row.span.start) < hook_width + connector
+  }
+}
+
 // Takes the clear spans of one wall, in order. There's only one, unless something comes too close
 // to the wall. The longest is filled from end to end, and the others copy its spacing.
 pub fn fit_rows(spans: [Span], hook_width: Steps, shortest: Steps) -> List<Row> {
@@ -51,12 +76,51 @@ pub fn fit_rows(spans: [Span], hook_width: Steps, shortest: Steps) -> List<Row> 
       and every span in spans { span.end - span.start <= row.span.end - row.span.start }
   }
 
+  // A row never leaves its span, or runs into another row.
+  claim every row in result {
+    any span in spans { is_inside(row.span, span) }
+  }
+
+  claim if are_in_order(spans) { rows_are_in_order(result) }
+
+  // Every span gets all the hooks that fit with the wall's shortest connector.
+  claim every span in spans {
+    every row in result {
+      every length in row.connectors {
+        span.end - span.start < hook_width + 2 * length
+          or is_lined(span, result, hook_width, length)
+      }
+    }
+  }
+
+  // However far that was stretched, a span with room for two hooks as drawn is never left bare.
+  claim every span in spans {
+    if span.end - span.start >= 2 * hook_width + 3 * shortest {
+      any row in result { is_inside(row.span, span) and row.connectors.size > 1 }
+    }
+  }
+
   longest = spans.find_max_by(span => span.length()) else return []
   connectors = spread(spans[longest].length(), hook_width, shortest)
   connector = connectors.min() else panic("a span has at least one connector")
 
+  prove connectors.has(connector)
+  prove connector * connectors.size <= connectors.sum()
+  prove if connectors.size > 1 { 2 * connector < hook_width + 3 * shortest }
+  prove if connectors.size == 1 { spans[longest].length() < hook_width + 2 * shortest }
+
   var rows = List<Row>()
   for index, span in spans {
+    invariant every row in rows {
+      any i in 0..index { is_inside(row.span, spans[i]) }
+    }
+
+    invariant if are_in_order(spans) { rows_are_in_order(rows) }
+    invariant every i in 0..index {
+      spans[i].end - spans[i].start < hook_width + 2 * connector
+        or is_lined(spans[i], rows, hook_width, connector)
+    }
+
     invariant if index > longest { rows.has(Row { span: spans[longest], connectors }) }
 
     invariant every row in rows {
@@ -79,7 +143,12 @@ fn matching_row(span: Span, hook_width: Steps, connector: Steps, at_start: Bool)
     is_whole(row, hook_width) and every length in row.connectors { length == connector }
   }
 
-  claim if span.length() <= connector { result is none }
+  claim (result is none) == (span.length() < hook_width + 2 * connector)
+  claim if result is some(row) {
+    is_inside(row.span, span)
+      and row.connectors.size > 1
+      and span.length() - row.span.length() < hook_width + connector
+  }
 
   hooks = hooks_that_fit(span.length(), hook_width, connector)
   if hooks == 0 { return none }
