@@ -11,8 +11,31 @@ import ./spacing { Row, Span }
 // that has no piece.
 pub data Side { wall: Wall, first_piece: Piece?, last_piece: Piece?, rows: List<Row> = [] }
 
+spec fn side_start(side: Side) -> Int {
+  (if side.wall.first_corner == :inside { 0 } else { -1 }) + (side.first_piece?.after else 0)
+}
+
+spec fn side_end(side: Side) -> Int {
+  past = if side.wall.last_corner == :inside { -1 } else { 0 }
+  side.wall.length + past - (side.last_piece?.before else 0)
+}
+
+// The rows hold whole hooks, in order between the side's corners. Their connectors differ by at
+// most one step, and none beside a hook is shorter than was drawn.
+spec fn is_well_spaced(rows: [Row], side: Side, repeat: Repeat) -> Bool {
+  spacing.rows_are_in_order(rows) and every row in rows {
+    side_start(side) <= row.span.start <= row.span.end <= side_end(side)
+      and spacing.is_whole(row, repeat.width)
+      and (row.connectors.size == 1
+        or every length in row.connectors { length >= repeat.connector })
+      and every other in rows { spacing.is_within_a_step(row, other) }
+  }
+}
+
 // Returns the part of the wall between its two corner pieces or bends.
 pub fn Side.span(self) -> Span {
+  claim result.start == side_start(self) and result.end == side_end(self)
+
   Span {
     start: @wall.track_start() + (@first_piece?.after else 0),
     end: @wall.track_end() - (@last_piece?.before else 0),
@@ -22,12 +45,29 @@ pub fn Side.span(self) -> Span {
 // Floor that's in use. A corner piece has two owners, which are positions in the room's walls.
 data Taken { area: Area, owners: [Int; 2] }
 
+spec fn agree_on_corners(sides: [Side], pieces: Pieces) -> Bool {
+  every i, side in sides {
+    piece = if side.wall.last_corner == :inside { pieces.inside } else { pieces.outside }
+    (side.last_piece is none or side.last_piece == piece)
+      and side.last_piece == sides[if i == sides.size - 1 { 0 } else { i + 1 }].first_piece
+  }
+}
+
 pub fn plan(room: Room, repeat: Repeat, pieces: Pieces) -> List<Side> {
+  // Every wall has its side, and the two sides of a corner agree on its piece.
+  claim result.size == room.walls.size and every i, side in result { side.wall == room.walls[i] }
+  claim agree_on_corners(result, pieces)
+  claim every side in result { is_well_spaced(side.rows, side, repeat) }
+
   walls = room.walls
   var sides = walls.map(wall => Side { wall, first_piece: none, last_piece: none })
   var taken = List.filled_by(walls.size, i => Taken { area: walls[i].track(), owners: [i, i] })
 
   for spot in spots_with_room(walls, repeat, pieces) {
+    invariant sides.size == walls.size
+    invariant every i, side in sides { side.wall == walls[i] and side.rows.is_empty() }
+    invariant agree_on_corners(sides, pieces)
+
     [before, after] = spot.owners
     sides[before].last_piece = spot.piece
     sides[after].first_piece = spot.piece
@@ -36,6 +76,11 @@ pub fn plan(room: Room, repeat: Repeat, pieces: Pieces) -> List<Side> {
 
   // Where two walls want the same floor, the longer one gets it.
   for index in List.filled_by(walls.size, i => i).sorted_by(i => -walls[i].length) {
+    invariant sides.size == walls.size
+    invariant every i, side in sides { side.wall == walls[i] }
+    invariant agree_on_corners(sides, pieces)
+    invariant every side in sides { is_well_spaced(side.rows, side, repeat) }
+
     edit side = sides[index]
     band = side.wall.band(repeat.height)
     obstacles = taken.filter(other => other.area.overlaps(band) and not other.owners.has(index))
@@ -58,7 +103,17 @@ pub fn step_across(repeat: Repeat) -> Int {
 // A piece at one of the room's corners, and the floor that it needs.
 data Spot { piece: Piece, owners: [Int; 2], areas: [Area; 2] }
 
+spec fn is_at_corner(spot: Spot, walls: [Wall], pieces: Pieces) -> Bool {
+  [before, after] = spot.owners
+  0 <= before < walls.size
+    and after == (if before == walls.size - 1 { 0 } else { before + 1 })
+    and spot.piece
+      == if walls[before].last_corner == :inside { pieces.inside } else { pieces.outside }
+}
+
 fn Spot.new(walls: [Wall], index: Int, repeat: Repeat, pieces: Pieces) -> Spot {
+  claim is_at_corner(result, walls, pieces)
+
   next = (index + 1) % walls.size
   (before, after) = (walls[index], walls[next])
   piece = pieces.at(before.last_corner)
@@ -76,6 +131,8 @@ fn Spot.overlaps(self, area: Area) -> Bool { @areas.any(own => own.overlaps(area
 // A piece never takes floor from another wall's band. Two that clash are both left out, so that the
 // two sides of an alcove match.
 fn spots_with_room(walls: [Wall], repeat: Repeat, pieces: Pieces) -> List<Spot> {
+  claim every spot in result { is_at_corner(spot, walls, pieces) }
+
   bands = walls.map(wall => wall.band(repeat.height))
   spots = List.filled_by(walls.size, index => Spot(walls, index, repeat, pieces)).filter(spot => {
     for index, band in bands {
@@ -92,8 +149,35 @@ fn spots_with_room(walls: [Wall], repeat: Repeat, pieces: Pieces) -> List<Spot> 
   })
 }
 
+spec fn is_clear(span: Span, blocked: [Span], margin: Int) -> Bool {
+  every obstacle in blocked {
+    obstacle.end + margin <= span.start or span.end <= obstacle.start - margin
+  }
+}
+
+// A row could go here, and leave the line a square to step across in at each bend and obstacle.
+spec fn is_free(part: Span, side: Side, blocked: [Span], repeat: Repeat) -> Bool {
+  step = if repeat.baseline > 0 { 1 } else { 0 }
+  first = side_start(side) + if side.first_piece is none { step } else { 0 }
+  last = side_end(side) - if side.last_piece is none { step } else { 0 }
+  first <= part.start < part.end <= last and is_clear(part, blocked, step)
+}
+
 // Returns the parts of a side that have the band's whole depth free in front of them.
 fn clear_spans(side: Side, blocked: [Span], repeat: Repeat) -> List<Span> {
+  proved require every obstacle in blocked { obstacle.start <= obstacle.end }
+  claim spacing.are_in_order(result)
+  claim every span in result {
+    side_start(side) <= span.start < span.end <= side_end(side) and is_clear(span, blocked, 0)
+  }
+
+  // No free part of the wall is missed, or split in two.
+  claim every part: Span {
+    if is_free(part, side, blocked, repeat) {
+      any span in result { spacing.is_inside(part, span) }
+    }
+  }
+
   (whole, step) = (side.span(), step_across(repeat))
 
   // A corner piece leaves the line on the baseline, but a bend leaves it on the track.
@@ -101,7 +185,23 @@ fn clear_spans(side: Side, blocked: [Span], repeat: Repeat) -> List<Span> {
   end = whole.end - if side.last_piece is none { step } else { 0 }
 
   var spans = List<Span>()
-  for obstacle in blocked.sorted_by(span => span.start) {
+  spec first = start
+  obstacles = blocked.sorted_by(span => span.start)
+  for index, obstacle in obstacles {
+    invariant start >= first
+    invariant every i in 0..index { obstacles[i].end <= start or obstacles[i].start >= whole.end }
+    invariant every span in spans {
+      first <= span.start <= start and span.end <= start and span.end <= end
+    }
+
+    invariant every span in spans { span.start >= span.end or is_clear(span, obstacles, 0) }
+    invariant spacing.are_in_order(spans)
+    invariant every part: Span {
+      if first <= part.start < part.end <= end and is_clear(part, obstacles, step) {
+        start <= part.start or any span in spans { spacing.is_inside(part, span) }
+      }
+    }
+
     if obstacle.end <= whole.start or obstacle.start >= whole.end { continue }
     spans.push(Span { start, end: obstacle.start - step })
     start = max(start, obstacle.end + step)
@@ -118,6 +218,22 @@ fn shadow(wall: Wall, area: Area) -> Span {
 }
 
 fn fill(side: Side, blocked: [Span], repeat: Repeat) -> List<Row> {
+  proved require every obstacle in blocked { obstacle.start <= obstacle.end }
+  claim is_well_spaced(result, side, repeat)
+  claim every row in result { is_clear(row.span, blocked, 0) }
+
+  // If a hook fits anywhere, there's a full row that's at least as long as that place.
+  claim every part: Span {
+    length = part.end - part.start
+    if is_free(part, side, blocked, repeat) and length >= repeat.width + 2 * repeat.connector {
+      any row in result {
+        row.span.end - row.span.start >= length
+          and row.connectors.size > 1
+          and spacing.is_full(row, repeat.width, repeat.connector)
+      }
+    }
+  }
+
   rows = spacing.fit_rows(clear_spans(side, blocked, repeat), repeat.width, repeat.connector)
 
   // From one corner piece to the next, even a plain run stays on the baseline.

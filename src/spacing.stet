@@ -11,34 +11,34 @@ pub data Row { span: Span, connectors: List<Int> }
 
 pub fn Row.hooks(self) -> Int { @connectors.size - 1 }
 
-spec fn is_whole(row: Row, hook_width: Int) -> Bool {
+pub spec fn is_whole(row: Row, hook_width: Int) -> Bool {
   row.connectors.size >= 1
     and (row.connectors.size - 1) * hook_width + row.connectors.sum()
       == row.span.end - row.span.start
 }
 
-spec fn is_full(row: Row, hook_width: Int, shortest: Int) -> Bool {
+pub spec fn is_full(row: Row, hook_width: Int, shortest: Int) -> Bool {
   count = row.connectors.size
   count * hook_width + (count + 1) * shortest > row.span.end - row.span.start
 }
 
-spec fn is_within_a_step(row: Row, other: Row) -> Bool {
+pub spec fn is_within_a_step(row: Row, other: Row) -> Bool {
   every a in row.connectors {
     every b in other.connectors { a - b <= 1 }
   }
 }
 
-spec fn is_inside(inner: Span, outer: Span) -> Bool {
+pub spec fn is_inside(inner: Span, outer: Span) -> Bool {
   outer.start <= inner.start <= inner.end <= outer.end
 }
 
-spec fn are_in_order(spans: [Span]) -> Bool {
+pub spec fn are_in_order(spans: [Span]) -> Bool {
   every j in 0..spans.size {
     every i in 0..j { spans[i].end <= spans[j].start }
   }
 }
 
-spec fn rows_are_in_order(rows: [Row]) -> Bool {
+pub spec fn rows_are_in_order(rows: [Row]) -> Bool {
   every j in 0..rows.size {
     every i in 0..j { rows[i].span.end <= rows[j].span.start }
   }
