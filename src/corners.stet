@@ -10,7 +10,7 @@ import ./strokes { Likeness, Stroke, Turn }
 
 // A piece starts and ends on the baseline. It starts `before` squares short of the point where the
 // two walls' tracks meet, and ends `after` squares past it.
-pub data Piece { moves: List<Heading>, before: Int, after: Int }
+pub data Piece { moves: List<Heading>, before: Size, after: Size }
 
 pub data Pieces { inside: Piece, outside: Piece }
 

@@ -2,9 +2,9 @@
 // that doesn't touch itself. Each piece and each row of hooks stands on a track, in an area that
 // nothing else reaches, so they keep it that way.
 import ./corners { Piece, Pieces }
-import ./grid { Area }
+import ./grid { Area, Point }
 import ./repeat { Repeat }
-import ./room { Room, Wall }
+import ./room { Room, Wall, along_of, is_in_strip }
 import ./spacing { Row, Span }
 
 // The line runs plain along any part of the wall that has no row, and bends plainly at a corner
@@ -53,17 +53,68 @@ spec fn agree_on_corners(sides: [Side], pieces: Pieces) -> Bool {
   }
 }
 
+spec fn is_on_track(square: Point, wall: Wall) -> Bool {
+  first = if wall.first_corner == :inside { 0 } else { -1 }
+  last = if wall.last_corner == :inside { wall.length - 1 } else { wall.length }
+  is_in_strip(square, wall, first, last, 0)
+}
+
+// This is the band's whole depth, from the row's first hook to its last, and a little more.
+spec fn is_among_hooks(square: Point, side: Side, repeat: Repeat) -> Bool {
+  any row in side.rows {
+    row.connectors.size > 1
+      and is_in_strip(square, side.wall, row.span.start + 1, row.span.end - 1, repeat.height)
+  }
+}
+
+// A wall's hooks never reach the squares beside another wall, or that wall's hooks.
+spec fn keep_apart(sides: [Side], repeat: Repeat) -> Bool {
+  every square: Point {
+    every i, side in sides {
+      every j, other in sides {
+        i == j
+          or not is_among_hooks(square, side, repeat)
+          or not (is_on_track(square, other.wall) or is_among_hooks(square, other, repeat))
+      }
+    }
+  }
+}
+
+spec fn is_taken_by(owner: Int, square: Point, taken: [Taken]) -> Bool {
+  any part in taken {
+    part.owners[0] == owner and part.owners[1] == owner and part.area.has(square)
+  }
+}
+
+spec fn is_all_taken(sides: [Side], taken: [Taken], repeat: Repeat) -> Bool {
+  every square: Point {
+    every i, side in sides {
+      if is_on_track(square, side.wall) or is_among_hooks(square, side, repeat) {
+        is_taken_by(i, square, taken)
+      }
+    }
+  }
+}
+
 pub fn plan(room: Room, repeat: Repeat, pieces: Pieces) -> List<Side> {
   // Every wall has its side, and the two sides of a corner agree on its piece.
   claim result.size == room.walls.size and every i, side in result { side.wall == room.walls[i] }
   claim agree_on_corners(result, pieces)
   claim every side in result { is_well_spaced(side.rows, side, repeat) }
+  claim keep_apart(result, repeat)
 
   walls = room.walls
   var sides = walls.map(wall => Side { wall, first_piece: none, last_piece: none })
   var taken = List.filled_by(walls.size, i => Taken { area: walls[i].track(), owners: [i, i] })
 
+  prove every square: Point {
+    every i, wall in walls {
+      if is_on_track(square, wall) { taken[i].area.has(square) }
+    }
+  }
+
   for spot in spots_with_room(walls, repeat, pieces) {
+    invariant is_all_taken(sides, taken, repeat)
     invariant sides.size == walls.size
     invariant every i, side in sides { side.wall == walls[i] and side.rows.is_empty() }
     invariant agree_on_corners(sides, pieces)
@@ -80,19 +131,65 @@ pub fn plan(room: Room, repeat: Repeat, pieces: Pieces) -> List<Side> {
     invariant every i, side in sides { side.wall == walls[i] }
     invariant agree_on_corners(sides, pieces)
     invariant every side in sides { is_well_spaced(side.rows, side, repeat) }
+    invariant is_all_taken(sides, taken, repeat)
+    invariant keep_apart(sides, repeat)
 
     edit side = sides[index]
-    band = side.wall.band(repeat.height)
-    obstacles = taken.filter(other => other.area.overlaps(band) and not other.owners.has(index))
-    side.rows = fill(side, obstacles.map(other => shadow(side.wall, other.area)), repeat)
-    for row in side.rows {
-      depth = if row.hooks() > 0 { repeat.height } else { repeat.baseline }
-      area = side.wall.strip(row.span.start, row.span.end, depth)
-      taken.push(Taken { area, owners: [index, index] })
-    }
+    line_with_hooks(edit side, index, edit taken, repeat)
   }
 
   sides
+}
+
+// Gives a side its rows, on floor that no other wall has taken, and takes that floor.
+fn line_with_hooks(edit side: Side, index: Int, edit taken: List<Taken>, repeat: Repeat) {
+  claim side == Side { ..old side, rows: side.rows }
+  claim is_well_spaced(side.rows, side, repeat)
+  claim every part in old taken { taken.has(part) }
+  claim every square: Point {
+    if is_among_hooks(square, side, repeat) { is_taken_by(index, square, taken) }
+  }
+
+  claim every square: Point {
+    every part in old taken {
+      if is_among_hooks(square, side, repeat) and part.area.has(square) { part.owners.has(index) }
+    }
+  }
+
+  band = side.wall.band(repeat.height)
+  obstacles = taken.filter(other => other.area.overlaps(band) and not other.owners.has(index))
+  side.rows = fill(side, obstacles.map(other => shadow(side.wall, other.area)), repeat)
+  prove every square: Point {
+    if is_among_hooks(square, side, repeat) { band.has(square) }
+  }
+
+  prove every square: Point {
+    every part in obstacles {
+      not (is_among_hooks(square, side, repeat) and part.area.has(square))
+    }
+  }
+
+  for done, row in side.rows {
+    invariant every part in old taken { taken.has(part) }
+    invariant every square: Point {
+      every i in 0..done {
+        if side.rows[i].connectors.size > 1
+            and is_in_strip(
+              square,
+              side.wall,
+              side.rows[i].span.start,
+              side.rows[i].span.end,
+              repeat.height,
+            ) {
+          is_taken_by(index, square, taken)
+        }
+      }
+    }
+
+    depth = if row.hooks() > 0 { repeat.height } else { repeat.baseline }
+    area = side.wall.strip(row.span.start, row.span.end, depth)
+    taken.push(Taken { area, owners: [index, index] })
+  }
 }
 
 // A baseline that isn't on the track needs a square of its own for the line to step across in.
@@ -213,6 +310,11 @@ fn clear_spans(side: Side, blocked: [Span], repeat: Repeat) -> List<Span> {
 
 // Returns the part of the wall that an area is in front of.
 fn shadow(wall: Wall, area: Area) -> Span {
+  claim result.start <= result.end
+  claim every square: Point {
+    if area.has(square) { result.start <= along_of(wall, square) <= result.end }
+  }
+
   (a, b) = (wall.along(area.low), wall.along(area.high))
   Span { start: min(a, b), end: max(a, b) }
 }

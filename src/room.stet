@@ -172,21 +172,53 @@ fn find_narrow_gap(walls: [Wall]) -> (Int, Int)? {
 
 pub fn Wall.end(self) -> Point { @start.moved(@heading, @length) }
 
+// How many squares along a wall a square is, and how many lie between the two. These say it for
+// each heading in turn, to check the geometry below.
+pub spec fn along_of(wall: Wall, square: Point) -> Int {
+  match wall.heading {
+    :east => square.x - wall.start.x
+    :north => square.y - wall.start.y
+    :west => wall.start.x - square.x - 1
+    :south => wall.start.y - square.y - 1
+  }
+}
+
+pub spec fn depth_of(wall: Wall, square: Point) -> Int {
+  match wall.heading {
+    :east => square.y - wall.start.y
+    :north => wall.start.x - square.x - 1
+    :west => wall.start.y - square.y - 1
+    :south => square.x - wall.start.x
+  }
+}
+
+pub spec fn is_in_strip(square: Point, wall: Wall, from: Int, to: Int, depth: Int) -> Bool {
+  from <= along_of(wall, square) <= to and 0 <= depth_of(wall, square) <= depth
+}
+
 // The line runs through the middles of the floor's grid squares, and each square is known by its
 // southwest corner. This returns the one that's `along` squares from the wall's start, and has
 // `depth` squares between it and the wall.
 pub fn Wall.square(self, along: Int, depth: Int) -> Point {
+  claim along_of(self, result) == along and depth_of(self, result) == depth
+
   inward = @heading.left()
   first = Area.between(@start, @start.moved(@heading).moved(inward)).low
   first.moved(@heading, along).moved(inward, depth)
 }
 
 pub fn Wall.along(self, square: Point) -> Int {
+  claim result == along_of(self, square)
+
   first = @square(0, 0)
   (square.x - first.x) * @heading.dx + (square.y - first.y) * @heading.dy
 }
 
 pub fn Wall.strip(self, from: Int, to: Int, depth: Int) -> Area {
+  claim every square: Point {
+    if is_in_strip(square, self, from, to, depth) { result.has(square) }
+  }
+
   Area.between(@square(from, 0), @square(to, depth))
 }
 
