@@ -26,8 +26,10 @@
 - All inside corners have the same piece, and so do all outside corners.
 - A corner is a plain bend if its piece would reach into a third wall's band, or into another piece.
   The hooks on its walls may then run up to the bend.
-- Where two walls' hooks would need the same floor, the longer wall gets it.
+- Where two walls' hooks would need the same floor, the longer wall gets it. A row of hooks needs the
+  band's whole depth, over its connectors too.
 - If a narrow place splits a wall, its longest clear stretch is filled from end to end. The others
-  copy that stretch's shortest connector, and leave what's over to the plain run.
+  copy that stretch's shortest connector, keep to their far ends, and leave what's over to the plain
+  run. Of two that are equally long, the one further left counts as the longest.
 - A plain run goes along the wall. Only one that joins two corner pieces stays on the connectors' row.
 - `--out` may not name one of the inputs.

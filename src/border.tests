@@ -8,18 +8,8 @@ import ./outlines { Outline }
 import ./pictures { Picture }
 import ./room { Room }
 import ./samples
+import ./survey
 import ./svg
-
-// Returns how far along a wall a square is, and how many squares lie between them.
-fn measure(wall: Wall, square: Point) -> (Int, Int) {
-  (x, y) = (square.x - wall.start.x, square.y - wall.start.y)
-  match wall.heading {
-    :east => (x, y)
-    :north => (y, -x - 1)
-    :west => (-x - 1, -y - 1)
-    :south => (-y - 1, x)
-  }
-}
 
 fn expect_path(measured: [(Int, Int)], start: (Int, Int), moves: [Heading]) {
   first = measured.find(start) else panic("the line misses {start}")
@@ -42,7 +32,7 @@ fn expect_row(measured: [(Int, Int)], row: Row, repeat: Repeat) {
 }
 
 fn expect_side(points: [Point], wall: Wall, side: Side, repeat: Repeat) {
-  measured = points.map(point => measure(wall, point))
+  measured = points.map(point => survey.measure(wall, point)).map(at => (at.x, at.y))
   passed = Set.of(measured.filter(at => 0 <= at.1 <= repeat.height).map(at => at.0))
 
   // The line passes all of the wall, except that a piece needn't fill an inside corner's square.
@@ -80,7 +70,7 @@ fn expect_rules(outline: Outline, drawing: Drawing, pieces: Pieces) -> List<Side
   sides = layout.plan(room, repeat, pieces)
   line = trace_line(sides, repeat)
   picture = Picture.read(svg.draw(room, line))
-  picture.expect_border_in(outline)
+  _ = survey.survey(picture, outline, drawing.repeat, pieces)
   expect picture.line.size == line.points.size
   expect sides.map(side => side.wall) == room.walls
   for wall in outline.walls {
@@ -126,6 +116,17 @@ test "with space to spare, every corner has its piece and every wall is full" (s
 
     spare = side.rows[0].connectors.sum(length => length - repeat.connector)
     expect spare < repeat.width + repeat.connector
+  }
+}
+
+test "two partitions split a wall into three stretches, of any lengths" {
+  drawing = each(samples.hook(), samples.twist())
+  pieces = quick_pieces(drawing.repeat)
+  left = each(2..=24)
+  for right in left + 3..=36 {
+    outline =
+      samples.room([(0, 0), (40, 12), (right + 1, 2), (right, 12), (left + 1, 3), (left, 12)])
+    _ = expect_rules(outline, drawing, pieces)
   }
 }
 

@@ -8,7 +8,8 @@ pub data Picture { floor: List<Point>, line: List<Point> }
 
 data Tag { name: Text, attributes: Map<Text, Text> }
 
-pub fn Picture.read(svg: Str) -> Picture {
+// It takes a Text, since `stet test` would damage a Str to look for panics in this reader.
+pub fn Picture.read(svg: Text) -> Picture {
   // With no groups or styles, a path's own attributes say where it is. Later ones are on top.
   tags = svg.split('<')
     .filter(text => not text.is_empty() and text[0] != '/')

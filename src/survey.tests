@@ -1,0 +1,289 @@
+// Reads each wall's hooks and connectors off a picture, and holds them to NOTES.md. It works square
+// by square, and sees nothing of the program's layout.
+import ./corners { Piece, Pieces }
+import ./drawings { heading_between }
+import ./grid { Heading, Point }
+import ./outlines { Floor, Outline }
+import ./pictures { Picture }
+import ./repeat { Repeat }
+import ./room { Wall }
+
+// What was found on one wall. `start` and `end` are where its corner pieces or bends leave off.
+pub data Finding {
+  wall: Wall,
+  first_piece: Piece?,
+  last_piece: Piece?,
+  start: Int,
+  end: Int,
+  hooks: Int = 0,
+  connectors: List<Int> = [],
+  plain: Int = 0,
+}
+
+// Returns a square as it would be on a wall that heads east from (0, 0).
+pub fn measure(wall: Wall, square: Point) -> Point {
+  (x, y) = (square.x - wall.start.x, square.y - wall.start.y)
+  match wall.heading {
+    :east => Point { x, y }
+    :north => Point { x: y, y: -x - 1 }
+    :west => Point { x: -x - 1, y: -y - 1 }
+    :south => Point { x: -y - 1, y: x }
+  }
+}
+
+fn square_at(wall: Wall, along: Int, depth: Int) -> Point {
+  Point { x, y } = wall.start
+  match wall.heading {
+    :east => Point { x: x + along, y: y + depth }
+    :north => Point { x: x - depth - 1, y: y + along }
+    :west => Point { x: x - along - 1, y: y - depth - 1 }
+    :south => Point { x: x + depth, y: y - along - 1 }
+  }
+}
+
+fn squares(wall: Wall, from: Int, to: Int, deepest: Int) -> List<Point> {
+  var found = List<Point>()
+  for along in from..=to {
+    for depth in 0..=deepest { found.push(square_at(wall, along, depth)) }
+  }
+
+  found
+}
+
+// These are where plain bends go.
+fn first_square(wall: Wall) -> Int {
+  if wall.first_corner == :inside { 0 } else { -1 }
+}
+
+fn last_square(wall: Wall) -> Int {
+  wall.length - if wall.last_corner == :inside { 1 } else { 0 }
+}
+
+// For each square, the positions of the walls or corners that use it.
+type Users { of: Map<Point, List<Int>> = Map() }
+
+fn Users.add(edit self, user: Int, used: [Point]) {
+  for square in used { @of.get_or_insert(square, []).push(user) }
+}
+
+fn Users.are_among(self, allowed: [Int], used: [Point]) -> Bool {
+  used.all(square => @of.get(square)?.all(user => allowed.has(user)) else true)
+}
+
+// Returns the floor that a piece needs, with a square for the line to step across in at each end.
+fn piece_floor(before: Wall, after: Wall, piece: Piece, repeat: Repeat) -> List<Point> {
+  (step, height) = (min(repeat.baseline, 1), repeat.height)
+  (arrival, departure) = (last_square(before), first_square(after))
+  beyond = if before.last_corner == :outside { height } else { 0 }
+  squares(before, arrival - piece.before - step, arrival + beyond, height)
+    + squares(after, departure, departure + piece.after + step, height)
+}
+
+// For the corner that ends each wall, returns its piece's floor, which is empty for a plain bend.
+fn corner_floors(walls: [Wall], repeat: Repeat, pieces: Pieces) -> List<List<Point>> {
+  var bands = Users {}, wanted = Users {}, floors = List<List<Point>>()
+  for index, wall in walls {
+    bands.add(index, squares(wall, first_square(wall), last_square(wall), repeat.height))
+  }
+
+  for index, wall in walls {
+    next = (index + 1) % walls.size
+    needed = piece_floor(wall, walls[next], piece_after(wall, pieces), repeat)
+    floors.push(if bands.are_among([index, next], needed) { needed } else { [] })
+    wanted.add(index, floors[index])
+  }
+
+  for index, edit needed in floors {
+    if not wanted.are_among([index], needed) { needed.clear() }
+  }
+
+  floors
+}
+
+fn piece_after(wall: Wall, pieces: Pieces) -> Piece {
+  if wall.last_corner == :inside { pieces.inside } else { pieces.outside }
+}
+
+pub fn survey(picture: Picture, outline: Outline, repeat: Repeat, pieces: Pieces) -> List<Finding> {
+  picture.expect_border_in(outline)
+
+  // Ties go to the wall that comes first in the picture.
+  walls = outline.walls.sorted_by(wall => picture.floor.find(wall.start) else panic("it's there"))
+  floors = corner_floors(walls, repeat, pieces)
+
+  // Corners are numbered after the walls.
+  var users = Users {}, findings = List<Finding>()
+  for index, wall in walls {
+    users.add(index, squares(wall, first_square(wall), last_square(wall), 0))
+    users.add(walls.size + index, floors[index])
+
+    before = (index - 1).floor_mod(walls.size)
+    first_piece = if floors[before].is_empty() { none } else { piece_after(walls[before], pieces) }
+    last_piece = if floors[index].is_empty() { none } else { piece_after(wall, pieces) }
+    start = first_square(wall) + (first_piece?.after else 0)
+    end = last_square(wall) - (last_piece?.before else 0)
+    findings.push(Finding { wall, first_piece, last_piece, start, end })
+  }
+
+  var steps = 0
+  floor = Floor.inside(picture.floor)
+  for index in List.filled_by(walls.size, i => i).sorted_by(i => -walls[i].length) {
+    edit finding = findings[index]
+    own = [index, walls.size + index, walls.size + (index - 1).floor_mod(walls.size)]
+    stretches = finding.clear_stretches(repeat, along => {
+      column = squares(walls[index], along, along, repeat.height)
+      column.all(square => floor.has(square)) and users.are_among(own, column)
+    })
+
+    path = finding.path_in(picture.line, repeat)
+    users.add(index, finding.read_path(path, stretches, repeat))
+    steps += path.size - 1 + (finding.last_piece?.moves.size else 0)
+  }
+
+  // So the walls and the pieces are all that there is.
+  expect steps == picture.line.size
+  findings
+}
+
+data Stretch { start: Int, end: Int }
+
+// A connector on the track may reach a column that isn't clear. One above it needs a square to step
+// across in, and so it does at a plain bend.
+fn Finding.clear_stretches(self, repeat: Repeat, is_clear: fn(Int) -> Bool) -> List<Stretch> {
+  reach = if repeat.baseline == 0 { 1 } else { 0 }
+  first = @start + if @first_piece is none { 1 } else { reach }
+  last = @end - if @last_piece is none { 1 } else { reach }
+
+  var stretches = List<Stretch>(), start = first
+  for along in first..=last + 1 {
+    // A piece shares its end columns with the rows that it joins.
+    if along <= last and (along == @start or along == @end or is_clear(along)) { continue }
+    if along > start {
+      stretches.push(Stretch { start: start - reach, end: along - 1 + reach })
+    }
+
+    start = along + 1
+  }
+
+  stretches
+}
+
+// Returns the line from one corner to the next, and checks that the piece there carries it on.
+fn Finding.path_in(self, line: [Point], repeat: Repeat) -> List<Point> {
+  from = square_at(@wall, @start, if @first_piece is none { 0 } else { repeat.baseline })
+  first = line.find(from) else panic("the line misses the start of {@wall}")
+  onward = (line[first..] + line[..first + 1]).map(square => measure(@wall, square))
+  to = Point { x: @end, y: if @last_piece is none { 0 } else { repeat.baseline } }
+  last = onward.find(to) else panic("the line misses the end of {@wall}")
+  if @last_piece is some(piece) { expect starts_with_moves(onward[last..], piece.moves) }
+
+  onward[..last + 1]
+}
+
+fn starts_with_moves(path: [Point], moves: [Heading]) -> Bool {
+  if path.size <= moves.size { return false }
+  for index, move in moves {
+    if heading_between(path[index], path[index + 1]) != move { return false }
+  }
+
+  true
+}
+
+// Counts what's on the wall, and returns the floor that it keeps from shorter walls.
+fn Finding.read_path(
+  edit self,
+  path: [Point],
+  stretches: [Stretch],
+  repeat: Repeat,
+) -> List<Point> {
+  // Besides whole hooks, the line only goes forward or across.
+  var hooks = List<Int>(), forward_steps = List<Point>(), index = 0
+  while index + 1 < path.size {
+    at = path[index]
+    is_clear = stretches.any(stretch => stretch.start < at.x and at.x + repeat.width < stretch.end)
+    if is_clear and at.y == repeat.baseline and starts_with_moves(path[index..], repeat.hook) {
+      hooks.push(at.x)
+      index += repeat.hook.size
+    } else {
+      expect path[index + 1].x >= at.x
+      if path[index + 1].x > at.x { forward_steps.push(at) }
+      index += 1
+    }
+  }
+
+  @hooks = hooks.size
+  rows = @read_rows(hooks, stretches, repeat)
+  joins_pieces = @first_piece is not none
+    and @last_piece is not none
+    and rows.is_empty()
+    and stretches == [Stretch { start: @start, end: @end }]
+  for at in forward_steps {
+    is_connector = rows.any(row => row.start <= at.x < row.end)
+    is_at_piece = (@first_piece is not none and at.x == @start)
+      or (@last_piece is not none and at.x + 1 == @end)
+    expect at.y == if is_connector or is_at_piece or joins_pieces { repeat.baseline } else { 0 }
+    if not is_connector { @plain += 1 }
+  }
+
+  if joins_pieces { return squares(@wall, @start, @end, repeat.baseline) }
+  rows.flat_map(row => squares(@wall, row.start, row.end, repeat.height))
+}
+
+// Takes the column where each hook starts. Returns where each row begins and ends.
+fn Finding.read_rows(
+  edit self,
+  hooks: [Int],
+  stretches: [Stretch],
+  repeat: Repeat,
+) -> List<Stretch> {
+  longest = stretches.min_by(stretch => stretch.start - stretch.end) else return []
+  drawn = gaps(longest, hooks, repeat)
+  expect drawn.size - 1 == most_hooks(longest, repeat.width, repeat.connector)
+  shortest = drawn.min() else panic("there's a gap even with no hooks")
+
+  var rows = List<Stretch>()
+  for stretch in stretches {
+    var row = stretch
+    if stretch != longest {
+      count = most_hooks(stretch, repeat.width, shortest)
+      expect gaps(stretch, hooks, repeat).size - 1 == count
+
+      // The row keeps to the end that's away from the longest stretch.
+      length = count * repeat.width + (count + 1) * shortest
+      if stretch.start < longest.start {
+        row.end = row.start + length
+      } else {
+        row.start = row.end - length
+      }
+
+      expect gaps(row, hooks, repeat).all(gap => gap == shortest) or count == 0
+    }
+
+    connectors = gaps(row, hooks, repeat)
+    if connectors.size > 1 {
+      rows.push(row)
+      @connectors.extend(connectors)
+    }
+  }
+
+  expect @connectors.size == hooks.size + rows.size
+  expect @connectors.all(length => repeat.connector <= length <= shortest + 1)
+  rows
+}
+
+// Returns the lengths before, between and after the hooks that are in a stretch.
+fn gaps(stretch: Stretch, hooks: [Int], repeat: Repeat) -> List<Int> {
+  var lengths = List<Int>(), from = stretch.start
+  for hook in hooks.filter(hook => stretch.start < hook < stretch.end) {
+    lengths.push(hook - from)
+    from = hook + repeat.width
+  }
+
+  lengths + [stretch.end - from]
+}
+
+fn most_hooks(stretch: Stretch, width: Int, connector: Int) -> Int {
+  var count = 0
+  while (count + 1) * width + (count + 2) * connector <= stretch.end - stretch.start { count += 1 }
+  count
+}
