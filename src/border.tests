@@ -8,6 +8,7 @@ import ./outlines { Outline }
 import ./pictures { Picture }
 import ./room { Room }
 import ./samples
+import ./schedule
 import ./survey
 import ./svg
 
@@ -70,7 +71,8 @@ fn expect_rules(outline: Outline, drawing: Drawing, pieces: Pieces) -> List<Side
   sides = layout.plan(room, repeat, pieces)
   line = trace_line(sides, repeat)
   picture = Picture.read(svg.draw(room, line))
-  _ = survey.survey(picture, outline, drawing.repeat, pieces)
+  findings = survey.survey(picture, outline, drawing.repeat, pieces)
+  survey.expect_schedule(schedule.describe(sides, line), findings, picture)
   expect picture.line.size == line.points.size
   expect sides.map(side => side.wall) == room.walls
   for wall in outline.walls {

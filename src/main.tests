@@ -1,5 +1,9 @@
 // These tests run the real main on a simulated machine.
+import random
 import server/scenarios { CommandResult, read_file, run_command, write_file }
+import ./pictures { Picture }
+import ./samples
+import ./survey
 
 const key = "+-+\n| |\n+ +-+\n"
 const hall = "east 8\nnorth 5\nwest 8\nsouth 5\n"
@@ -41,6 +45,21 @@ test "the schedule lists the walls in the outline's order" with scenarios {
       8 repeats, and pieces at 3 of 6 corners, in one line of 48 steps
 
       """
+  })
+}
+
+test "the saved picture and the schedule match the two files" (seed: u64) with scenarios {
+  var rng = random.new(seed)
+  (drawing, outline) = (samples.random_drawing(edit rng, tallest: 2), samples.random_room(edit rng))
+  with_tool(() => {
+    write_file("key", drawing.text)
+    write_file("room", outline.text)
+    ran = run_command("key room -o out.svg")
+    expect ran.exit_code == 0
+
+    picture = Picture.read(read_file("out.svg") else panic("nothing was saved"))
+    findings = survey.survey(picture, outline, drawing.repeat, corners.find_pieces(drawing.repeat))
+    survey.expect_schedule(ran.stderr, findings, picture)
   })
 }
 

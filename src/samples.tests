@@ -76,9 +76,9 @@ pub fn with_wall_pushed(corners: [Point], edit rng: random.Rng, deepest: Int) ->
 }
 
 // A random walk across a small grid, whose baseline may be on any row.
-pub fn random_drawing(edit rng: random.Rng) -> Drawing {
+pub fn random_drawing(edit rng: random.Rng, tallest: Int = 4) -> Drawing {
   loop {
-    (width, height) = (rng.between(1, 6), rng.between(1, 4))
+    (width, height) = (rng.between(1, 6), rng.between(1, tallest))
     sheet = Area { low: Point { x: 0, y: 0 }, high: Point { x: width, y: height } }
     var path: List<Point> = [Point { x: 0, y: rng.between(0, height) }]
     goal = Point { x: width, y: path[0].y }

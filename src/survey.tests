@@ -287,3 +287,32 @@ fn most_hooks(stretch: Stretch, width: Int, connector: Int) -> Int {
   while (count + 1) * width + (count + 2) * connector <= stretch.end - stretch.start { count += 1 }
   count
 }
+
+// The schedule has to list just what was found in the picture.
+pub fn expect_schedule(schedule: Text, findings: [Finding], picture: Picture) {
+  var expected: List<Text> = ["line length repeats plain corner pieces connectors"]
+  for finding in findings.sorted_by(finding => finding.wall.line_number) {
+    expected.push(finding.schedule_line())
+  }
+
+  repeats = findings.sum(finding => finding.hooks).with_noun("repeat", "repeats")
+  pieces = findings.count(finding => finding.first_piece is not none)
+  expected.push(
+    "{repeats}, and pieces at {pieces} of {picture.floor.size} corners, "
+      + "in one line of {picture.line.size} steps"
+  )
+
+  expect schedule.lines().map(line => line.words().list().join(" ")) == expected
+}
+
+fn Finding.schedule_line(self) -> Text {
+  var kinds = List<Text>()
+  for length in 1..=(@connectors.max() else 0) {
+    count = @connectors.count(connector => connector == length)
+    if count > 0 { kinds.push("{count} of {length.with_noun("step", "steps")}") }
+  }
+
+  pieces = (if @first_piece is none { 0 } else { 1 }) + (if @last_piece is none { 0 } else { 1 })
+  connectors = if kinds.is_empty() { "none" } else { kinds.join(", ") }
+  "{@wall.line_number} {@wall.length} {@hooks} {@plain} {pieces} {connectors}"
+}
