@@ -52,9 +52,23 @@ pub fn Area.overlaps(self, other: Area) -> Bool {
     and other.low.y <= @high.y
 }
 
+// Whether two positions on a ring, in order, have others between them both ways around.
+spec fn are_strangers(a: Int, b: Int, size: Int) -> Bool {
+  0 <= a < b < size and 1 < b - a < size - 1
+}
+
 // Takes areas that form a ring, in which each shares a point with the next. Returns the positions
 // of two that overlap though they aren't neighbors.
 pub fn find_overlap(ring: [Area]) -> (Int, Int)? {
+  claim if result is some((a, b)) { are_strangers(a, b, ring.size) and ring[a].overlaps(ring[b]) }
+  claim if result is none {
+    every b in 0..ring.size {
+      every a in 0..b {
+        not (are_strangers(a, b, ring.size) and ring[a].overlaps(ring[b]))
+      }
+    }
+  }
+
   for later in 2..ring.size {
     first = if later == ring.size - 1 { 1 } else { 0 }
     for earlier in first..later - 1 {
