@@ -1,6 +1,10 @@
 # Notes
 
 ## Open questions about the spec
+- **Should a wall that's split by a narrow place give up a full row for more hooks?** Its shorter
+  stretches copy the longest one's connectors, so one may stay plain though a hook would fit as it
+  was drawn. With spiral.key, stretches of 10 and 9 steps get one hook between them, whose connectors
+  are 3 steps long. With connectors of 2 and 3 steps, each could have one, as rule 4 would suggest.
 - **What happens where the room is too narrow for hooks?** The spec only speaks of short walls. Here
   the line runs plain wherever hooks would meet the far side. Such a plain run isn't a connector.
 - **What if a part of the room is one grid step wide?** A line can't go in and come back without
@@ -30,6 +34,6 @@
   band's whole depth, over its connectors too.
 - If a narrow place splits a wall, its longest clear stretch is filled from end to end. The others
   copy that stretch's shortest connector, keep to their far ends, and leave what's over to the plain
-  run. Of two that are equally long, the one further left counts as the longest.
+  run. Of two that are equally long, the first one counterclockwise counts as the longest.
 - A plain run goes along the wall. Only one that joins two corner pieces stays on the connectors' row.
 - `--out` may not name one of the inputs.

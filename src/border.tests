@@ -163,3 +163,9 @@ test "hooks carry on past a partition that nearly reaches the wall" {
   outline = samples.room([(0, 0), (60, 25), (36, 3), (32, 25)])
   expect summary(outline) == "8@ 3@ 2@ 3L 0L 3@ 4@ 3@"
 }
+
+// This is an open question in NOTES.md. The stretches are 10 and 9 steps long.
+test "a shorter stretch stays plain if the longest one's connectors leave it no room" {
+  outline = samples.room([(0, 0), (30, 25), (16, 3), (15, 25)])
+  expect summary(outline).starts_with("1@ ")
+}

@@ -336,6 +336,16 @@ fn fill(side: Side, blocked: [Span], repeat: Repeat) -> List<Row> {
     }
   }
 
+  // Wherever two hooks would fit as they were drawn, the line doesn't just run plain.
+  claim every part: Span {
+    length = part.end - part.start
+    if is_free(part, side, blocked, repeat) and length >= 2 * repeat.width + 3 * repeat.connector {
+      any row in result {
+        row.connectors.size > 1 and row.span.start < part.end and part.start < row.span.end
+      }
+    }
+  }
+
   rows = spacing.fit_rows(clear_spans(side, blocked, repeat), repeat.width, repeat.connector)
 
   // From one corner piece to the next, even a plain run stays on the baseline.

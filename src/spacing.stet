@@ -93,11 +93,10 @@ pub fn fit_rows(spans: [Span], hook_width: Steps, shortest: Steps) -> List<Row> 
     }
   }
 
-  // However far that was stretched, a span with room for two hooks as drawn is never left bare.
+  // However far that was stretched, no span is left with bare room for two hooks as drawn.
   claim every span in spans {
-    if span.end - span.start >= 2 * hook_width + 3 * shortest {
-      any row in result { is_inside(row.span, span) and row.connectors.size > 1 }
-    }
+    span.end - span.start < 2 * hook_width + 3 * shortest
+      or is_lined(span, result, hook_width, hook_width + 3 * shortest)
   }
 
   longest = spans.find_max_by(span => span.length()) else return []
