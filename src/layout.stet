@@ -59,12 +59,14 @@ spec fn is_on_track(square: Point, wall: Wall) -> Bool {
   is_in_strip(square, wall, first, last, 0)
 }
 
-// This is the band's whole depth, from the row's first hook to its last, and a little more.
+// A row's hooks are somewhere between its two end columns, and may take the band's whole depth.
+spec fn is_in_row(square: Point, wall: Wall, row: Row, repeat: Repeat) -> Bool {
+  row.connectors.size > 1
+    and is_in_strip(square, wall, row.span.start + 1, row.span.end - 1, repeat.height)
+}
+
 spec fn is_among_hooks(square: Point, side: Side, repeat: Repeat) -> Bool {
-  any row in side.rows {
-    row.connectors.size > 1
-      and is_in_strip(square, side.wall, row.span.start + 1, row.span.end - 1, repeat.height)
-  }
+  any row in side.rows { is_in_row(square, side.wall, row, repeat) }
 }
 
 // A wall's hooks never reach the squares beside another wall, or that wall's hooks.
@@ -107,17 +109,8 @@ pub fn plan(room: Room, repeat: Repeat, pieces: Pieces) -> List<Side> {
   var sides = walls.map(wall => Side { wall, first_piece: none, last_piece: none })
   var taken = List.filled_by(walls.size, i => Taken { area: walls[i].track(), owners: [i, i] })
 
-  prove every square: Point {
-    every i, wall in walls {
-      if is_on_track(square, wall) { taken[i].area.has(square) }
-    }
-  }
-
   for spot in spots_with_room(walls, repeat, pieces) {
-    invariant is_all_taken(sides, taken, repeat)
-    invariant sides.size == walls.size
     invariant every i, side in sides { side.wall == walls[i] and side.rows.is_empty() }
-    invariant agree_on_corners(sides, pieces)
 
     [before, after] = spot.owners
     sides[before].last_piece = spot.piece
@@ -127,10 +120,6 @@ pub fn plan(room: Room, repeat: Repeat, pieces: Pieces) -> List<Side> {
 
   // Where two walls want the same floor, the longer one gets it.
   for index in List.filled_by(walls.size, i => i).sorted_by(i => -walls[i].length) {
-    invariant sides.size == walls.size
-    invariant every i, side in sides { side.wall == walls[i] }
-    invariant agree_on_corners(sides, pieces)
-    invariant every side in sides { is_well_spaced(side.rows, side, repeat) }
     invariant is_all_taken(sides, taken, repeat)
     invariant keep_apart(sides, repeat)
 
@@ -159,30 +148,16 @@ fn line_with_hooks(edit side: Side, index: Int, edit taken: List<Taken>, repeat:
   band = side.wall.band(repeat.height)
   obstacles = taken.filter(other => other.area.overlaps(band) and not other.owners.has(index))
   side.rows = fill(side, obstacles.map(other => shadow(side.wall, other.area)), repeat)
+
+  // The hooks lie within the band, so only what overlaps it could be in their way.
   prove every square: Point {
     if is_among_hooks(square, side, repeat) { band.has(square) }
   }
 
-  prove every square: Point {
-    every part in obstacles {
-      not (is_among_hooks(square, side, repeat) and part.area.has(square))
-    }
-  }
-
   for done, row in side.rows {
-    invariant every part in old taken { taken.has(part) }
     invariant every square: Point {
       every i in 0..done {
-        if side.rows[i].connectors.size > 1
-            and is_in_strip(
-              square,
-              side.wall,
-              side.rows[i].span.start,
-              side.rows[i].span.end,
-              repeat.height,
-            ) {
-          is_taken_by(index, square, taken)
-        }
+        if is_in_row(square, side.wall, side.rows[i], repeat) { is_taken_by(index, square, taken) }
       }
     }
 

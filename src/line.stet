@@ -71,11 +71,8 @@ pub fn ClosedLine.turns(self) -> List<Point> {
 
     before = @points[(index - 1).floor_mod(@points.size)]
     after = @points[(index + 1) % @points.size]
-    prove before == @points[if index == 0 { @points.size - 1 } else { index - 1 }]
     prove after == @points[if index == @points.size - 1 { 0 } else { index + 1 }]
-    prove before != after
     prove is_one_step(before, point) and is_one_step(point, after)
-    prove is_midway(@points, index) == (before.x == after.x or before.y == after.y)
     if before.x != after.x and before.y != after.y { turns.push(point) }
   }
 

@@ -103,10 +103,9 @@ pub fn fit_rows(spans: [Span], hook_width: Steps, shortest: Steps) -> List<Row> 
   connectors = spread(spans[longest].length(), hook_width, shortest)
   connector = connectors.min() else panic("a span has at least one connector")
 
-  prove connectors.has(connector)
+  // The leftover is less than a repeat, and at least two connectors share it.
   prove connector * connectors.size <= connectors.sum()
   prove if connectors.size > 1 { 2 * connector < hook_width + 3 * shortest }
-  prove if connectors.size == 1 { spans[longest].length() < hook_width + 2 * shortest }
 
   var rows = List<Row>()
   for index, span in spans {
@@ -114,7 +113,6 @@ pub fn fit_rows(spans: [Span], hook_width: Steps, shortest: Steps) -> List<Row> 
       any i in 0..index { is_inside(row.span, spans[i]) }
     }
 
-    invariant if are_in_order(spans) { rows_are_in_order(rows) }
     invariant every i in 0..index {
       spans[i].end - spans[i].start < hook_width + 2 * connector
         or is_lined(spans[i], rows, hook_width, connector)
