@@ -294,6 +294,10 @@ fn shadow(wall: Wall, area: Area) -> Span {
   Span { start: min(a, b), end: max(a, b) }
 }
 
+spec fn uncovered(part: Span, row: Row) -> Int {
+  max(row.span.start - part.start, 0) + max(part.end - row.span.end, 0)
+}
+
 fn fill(side: Side, blocked: [Span], repeat: Repeat) -> List<Row> {
   proved require every obstacle in blocked { obstacle.start <= obstacle.end }
   claim is_well_spaced(result, side, repeat)
@@ -307,6 +311,19 @@ fn fill(side: Side, blocked: [Span], repeat: Repeat) -> List<Row> {
         row.span.end - row.span.start >= length
           and row.connectors.size > 1
           and spacing.is_full(row, repeat.width, repeat.connector)
+      }
+    }
+  }
+
+  // At the wall's own spacing, what a free part leaves plain is too short for one more hook.
+  claim every part: Span {
+    every model in result {
+      every connector in model.connectors {
+        not is_free(part, side, blocked, repeat)
+          or part.end - part.start < repeat.width + 2 * connector
+          or any row in result {
+            row.connectors.size > 1 and uncovered(part, row) < repeat.width + connector
+          }
       }
     }
   }
