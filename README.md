@@ -43,13 +43,38 @@ paint on a 5 cm grid, a wall of 3 m is 60 steps. In both files, `#` starts a com
 **Checked on every run:** the border is one closed line that never touches itself. The check is proved
 to accept just such lines, and nothing is drawn without it. That the layout always passes is tested.
 
-**Proved,** of the arithmetic that spaces a wall:
-- Each row of hooks is filled exactly by whole hooks and their connectors.
-- All the connectors on a wall differ by at most one grid step.
-- In the wall's longest clear stretch, one more hook wouldn't fit, and no connector beside a hook is
-  shorter than you drew it. If no hook fits, the stretch is one plain run.
+**Proved,** of the plan for each wall, for any room and repeat:
+- Each row is filled exactly by whole hooks and their connectors. A wall's rows lie between its
+  corners, and don't overlap.
+- All the connectors on a wall differ by at most one grid step, and none beside a hook is shorter
+  than the one that was read from your drawing.
+- The strip that a wall's hooks stand in never reaches the squares beside another wall, or the strip
+  of that wall's hooks.
+- Every wall is in the plan, and the two walls at a corner agree on its piece, which is the one for
+  that kind of corner.
 
-**Only tested:** finding the clear stretches, and that the line follows that spacing, stays on the
-floor, passes every wall and joins its corner pieces. Those are tried on random repeats in random
-rooms. Reading the files, the schedule and the SVG are tested on examples. The corner search keeps
-only its most promising paths, so it may miss the closest likeness.
+**Proved,** given the list of what stands in a wall's way. Making that list is only tested.
+- No clear stretch is missed, and no hook stands in a column that's on the list.
+- If a hook fits in any clear stretch, the longest gets a row, with no room for one more.
+- The others get all the hooks that fit with that row's shortest connector. So a stretch with room
+  for two hooks as you drew them is never left plain, though one with room for just one may be.
+
+**Proved,** of the line: the turns that the picture is drawn through leave out only points that lie
+midway on a straight stroke. Writing them as SVG is only tested.
+
+The proofs are about runs that finish. That every run does is only tested.
+
+**Only tested:** reading the two files, which corners get pieces, the pieces' paths, that the line
+follows the plan and stays on the floor, the SVG and the schedule.
+- Random repeats and rooms are made without the program's readers, which have to accept each good
+  one and read it as it was meant. So it is with every line on a grid of 4 by 4 points, and every
+  room within 4 by 4 squares. The bad ones among those have to be refused.
+- Each picture is read back, with its transform, and its line is measured against its own floor and
+  the outline. src/survey.tests then works out square by square which corner pieces and hooks had
+  room, and holds both the line and the schedule to that. It does so in tight rooms too.
+- The random repeats are at most 6 steps wide and 4 high. For larger repeats, and for thousands of
+  walls, test/large.py checks only that the line is closed, apart and on the floor, and that the
+  schedule has its length and a piece at every corner.
+
+The corner search keeps only its most promising paths, so it may miss the closest likeness. How its
+pieces look is tested on one repeat.
