@@ -164,8 +164,19 @@ test "hooks carry on past a partition that nearly reaches the wall" {
   expect summary(outline) == "8@ 3@ 2@ 3L 0L 3@ 4@ 3@"
 }
 
-// This is an open question in NOTES.md. The stretches are 10 and 9 steps long.
-test "a shorter stretch stays plain if the longest one's connectors leave it no room" {
+// The south wall's stretches are 10 and 9 steps long, and a hook needs 6.
+test "a shorter stretch gets its hook, however far the longest one's connectors could stretch" {
   outline = samples.room([(0, 0), (30, 25), (16, 3), (15, 25)])
-  expect summary(outline).starts_with("1@ ")
+  expect summary(outline).starts_with("2@ ")
+}
+
+// Each bay has room for one hook. The first is 9 or 10 steps long, and the other six are shorter.
+test "every bay of a wall gets its hook when the first one is a little longer" {
+  first = each(14, 15)
+  var corners: List<(Int, Int)> = [(0, 0), (first + 69, 25)]
+  for bay in reverse 0..6 {
+    corners.extend([(first + 11 * bay + 1, 3), (first + 11 * bay, 25)])
+  }
+
+  expect summary(samples.room(corners)).starts_with("7@ ")
 }
