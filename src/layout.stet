@@ -303,6 +303,18 @@ fn fill(side: Side, blocked: [Span], repeat: Repeat) -> List<Row> {
   claim is_well_spaced(result, side, repeat)
   claim every row in result { is_clear(row.span, blocked, 0) }
 
+  // Every free part gets as many hooks as would fit there as they were drawn.
+  claim every part: Span {
+    if is_free(part, side, blocked, repeat)
+        and spacing.holds(part, 1, repeat.width, repeat.connector) {
+      any row in result {
+        row.span.start < part.end
+          and part.start < row.span.end
+          and not spacing.holds(part, row.connectors.size, repeat.width, repeat.connector)
+      }
+    }
+  }
+
   // If a hook fits anywhere, there's a full row that's at least as long as that place.
   claim every part: Span {
     length = part.end - part.start

@@ -17,6 +17,11 @@ pub spec fn is_whole(row: Row, hook_width: Int) -> Bool {
       == row.span.end - row.span.start
 }
 
+// The span is long enough for this many hooks, with their connectors as they were drawn.
+pub spec fn holds(span: Span, hooks: Int, hook_width: Int, shortest: Int) -> Bool {
+  hooks * hook_width + (hooks + 1) * shortest <= span.end - span.start
+}
+
 pub spec fn is_full(row: Row, hook_width: Int, shortest: Int) -> Bool {
   count = row.connectors.size
   count * hook_width + (count + 1) * shortest > row.span.end - row.span.start
@@ -66,6 +71,15 @@ pub fn fit_rows(spans: [Span], hook_width: Steps, shortest: Steps) -> List<Row> 
   claim every row in result {
     if row.connectors.size > 1 {
       every length in row.connectors { length >= shortest }
+    }
+  }
+
+  // Every span gets all the hooks that fit, whatever the other spans are.
+  claim every span in spans {
+    if holds(span, 1, hook_width, shortest) {
+      any row in result {
+        is_inside(row.span, span) and not holds(span, row.connectors.size, hook_width, shortest)
+      }
     }
   }
 

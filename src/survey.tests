@@ -236,9 +236,13 @@ fn Finding.read_rows(
   stretches: [Stretch],
   repeat: Repeat,
 ) -> List<Stretch> {
+  for stretch in stretches {
+    expect gaps(stretch, hooks, repeat).size - 1
+      == most_hooks(stretch, repeat.width, repeat.connector)
+  }
+
   longest = stretches.min_by(stretch => stretch.start - stretch.end) else return []
   drawn = gaps(longest, hooks, repeat)
-  expect drawn.size - 1 == most_hooks(longest, repeat.width, repeat.connector)
   shortest = drawn.min() else panic("there's a gap even with no hooks")
 
   var rows = List<Stretch>()
