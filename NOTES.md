@@ -1,10 +1,6 @@
 # Notes
 
 ## Open questions about the spec
-- **Should a wall that's split by a narrow place give up a full row for more hooks?** Its shorter
-  stretches copy the longest one's connectors, so one may stay plain though a hook would fit as it
-  was drawn. With spiral.key, stretches of 10 and 9 steps get one hook between them, whose connectors
-  are 3 steps long. With connectors of 2 and 3 steps, each could have one, as rule 4 would suggest.
 - **What happens where the room is too narrow for hooks?** The spec only speaks of short walls. Here
   the line runs plain wherever hooks would meet the far side. Such a plain run isn't a connector.
 - **What if a part of the room is one grid step wide?** A line can't go in and come back without
@@ -32,8 +28,11 @@
   The hooks on its walls may then run up to the bend.
 - Where two walls' hooks would need the same floor, the longer wall gets it. A row of hooks needs the
   band's whole depth, over its connectors too.
-- If a narrow place splits a wall, its longest clear stretch is filled from end to end. The others
-  copy that stretch's shortest connector, keep to their far ends, and leave what's over to the plain
-  run. Of two that are equally long, the first one counterclockwise counts as the longest.
+- If narrow places split a wall, each clear stretch gets all the hooks that fit, and the most crowded
+  one sets the wall's shortest connector. The longest stretch is filled as far as rule 3 allows, and
+  the others use just that connector. What's over goes to the plain run.
+- On such a wall, counterclockwise, the first row of hooks keeps to its stretch's start, and so do the
+  others before the longest. The rest keep to their ends. Of two that are equally long, the first
+  counts as the longest.
 - A plain run goes along the wall. Only one that joins two corner pieces stays on the connectors' row.
 - `--out` may not name one of the inputs.

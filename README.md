@@ -55,9 +55,9 @@ to accept just such lines, and nothing is drawn without it. That the layout alwa
 
 **Proved,** given the list of what stands in a wall's way. Making that list is only tested.
 - No clear stretch is missed, and no hook stands in a column that's on the list.
-- If a hook fits in any clear stretch, the longest gets a row, with no room for one more.
-- The others get all the hooks that fit with that row's shortest connector. So a stretch with room
-  for two hooks as you drew them is never left plain, though one with room for just one may be.
+- Every clear stretch gets all the hooks that fit as you drew them.
+- If a hook fits in the longest, its row fills it from end to end, unless that would put the wall's
+  connectors two steps apart.
 
 **Proved,** of the line: the turns that the picture is drawn through leave out only points that lie
 midway on a straight stroke. Writing them as SVG is only tested.

@@ -294,10 +294,6 @@ fn shadow(wall: Wall, area: Area) -> Span {
   Span { start: min(a, b), end: max(a, b) }
 }
 
-spec fn uncovered(part: Span, row: Row) -> Int {
-  max(row.span.start - part.start, 0) + max(part.end - row.span.end, 0)
-}
-
 fn fill(side: Side, blocked: [Span], repeat: Repeat) -> List<Row> {
   proved require every obstacle in blocked { obstacle.start <= obstacle.end }
   claim is_well_spaced(result, side, repeat)
@@ -315,44 +311,31 @@ fn fill(side: Side, blocked: [Span], repeat: Repeat) -> List<Row> {
     }
   }
 
-  // If a hook fits anywhere, there's a full row that's at least as long as that place.
+  // Some row is stretched to that length, unless that would put connectors two steps apart.
   claim every part: Span {
-    length = part.end - part.start
-    if is_free(part, side, blocked, repeat) and length >= repeat.width + 2 * repeat.connector {
+    if is_free(part, side, blocked, repeat)
+        and spacing.holds(part, 1, repeat.width, repeat.connector) {
       any row in result {
-        row.span.end - row.span.start >= length
-          and row.connectors.size > 1
-          and spacing.is_full(row, repeat.width, repeat.connector)
+        row.connectors.size > 1
+          and (row.span.end - row.span.start >= part.end - part.start
+            or spacing.is_held_back(row, result))
       }
     }
   }
 
-  // At the wall's own spacing, what a free part leaves plain is too short for one more hook.
-  claim every part: Span {
-    every model in result {
-      every connector in model.connectors {
-        not is_free(part, side, blocked, repeat)
-          or part.end - part.start < repeat.width + 2 * connector
-          or any row in result {
-            row.connectors.size > 1 and uncovered(part, row) < repeat.width + connector
-          }
-      }
-    }
-  }
+  (spans, whole) = (clear_spans(side, blocked, repeat), side.span())
+  rows = spacing.fit_rows(spans, repeat.width, repeat.connector)
 
-  // Wherever two hooks would fit as they were drawn, the line doesn't just run plain.
-  claim every part: Span {
-    length = part.end - part.start
-    if is_free(part, side, blocked, repeat) and length >= 2 * repeat.width + 3 * repeat.connector {
-      any row in result {
-        row.connectors.size > 1 and row.span.start < part.end and part.start < row.span.end
-      }
-    }
+  // So what a row leaves of its span is too short for a hook, and no free part with room misses it.
+  prove every row in rows {
+    spacing.holds(row.span, row.connectors.size - 1, repeat.width, repeat.connector)
   }
-
-  rows = spacing.fit_rows(clear_spans(side, blocked, repeat), repeat.width, repeat.connector)
 
   // From one corner piece to the next, even a plain run stays on the baseline.
   has_pieces = side.first_piece is not none and side.last_piece is not none
-  rows.filter(row => row.hooks() > 0 or (has_pieces and row.span == side.span()))
+  if rows.is_empty() and has_pieces and spans.has(whole) {
+    return [Row { span: whole, connectors: [whole.length()] }]
+  }
+
+  rows
 }

@@ -22,11 +22,6 @@ pub spec fn holds(span: Span, hooks: Int, hook_width: Int, shortest: Int) -> Boo
   hooks * hook_width + (hooks + 1) * shortest <= span.end - span.start
 }
 
-pub spec fn is_full(row: Row, hook_width: Int, shortest: Int) -> Bool {
-  count = row.connectors.size
-  count * hook_width + (count + 1) * shortest > row.span.end - row.span.start
-}
-
 pub spec fn is_within_a_step(row: Row, other: Row) -> Bool {
   every a in row.connectors {
     every b in other.connectors { a - b <= 1 }
@@ -49,29 +44,27 @@ pub spec fn rows_are_in_order(rows: [Row]) -> Bool {
   }
 }
 
-// The span has a row of hooks, and what that leaves over is too short for one more.
-spec fn is_lined(span: Span, rows: [Row], hook_width: Int, connector: Int) -> Bool {
-  any row in rows {
-    is_inside(row.span, span)
-      and row.connectors.size > 1
-      and (span.end - span.start) - (row.span.end - row.span.start) < hook_width + connector
+// The row can't stretch any further, since all of its connectors are longer than one of the wall's.
+pub spec fn is_held_back(row: Row, rows: [Row]) -> Bool {
+  any other in rows {
+    any short in other.connectors {
+      every length in row.connectors { length > short }
+    }
   }
 }
 
 // Takes the clear spans of one wall, in order. There's only one, unless something comes too close
-// to the wall. The longest is filled from end to end, and the others copy its spacing.
+// to the wall. Each that has room for a hook gets a row, and the most crowded one sets the spacing.
 pub fn fit_rows(spans: [Span], hook_width: Steps, shortest: Steps) -> List<Row> {
   // No hook is chopped off, and all the connectors on the wall differ by at most one step.
-  claim every row in result { is_whole(row, hook_width) }
+  claim every row in result { is_whole(row, hook_width) and row.connectors.size > 1 }
   claim every row in result {
     every other in result { is_within_a_step(row, other) }
   }
 
-  // No connector beside a hook is shorter than was drawn.
+  // No connector is shorter than was drawn.
   claim every row in result {
-    if row.connectors.size > 1 {
-      every length in row.connectors { length >= shortest }
-    }
+    every length in row.connectors { length >= shortest }
   }
 
   // Every span gets all the hooks that fit, whatever the other spans are.
@@ -83,11 +76,13 @@ pub fn fit_rows(spans: [Span], hook_width: Steps, shortest: Steps) -> List<Row> 
     }
   }
 
-  // A longest span has a row from end to end, with all the hooks that fit.
-  claim spans.is_empty() or any row in result {
-    spans.has(row.span)
-      and is_full(row, hook_width, shortest)
-      and every span in spans { span.end - span.start <= row.span.end - row.span.start }
+  // The longest span is filled from end to end, unless that would put connectors two steps apart.
+  claim result.is_empty() or any row in result {
+    any span in spans {
+      is_inside(row.span, span)
+        and (row.span == span or is_held_back(row, result))
+        and every other in spans { other.end - other.start <= span.end - span.start }
+    }
   }
 
   // A row never leaves its span, or runs into another row.
@@ -97,76 +92,93 @@ pub fn fit_rows(spans: [Span], hook_width: Steps, shortest: Steps) -> List<Row> 
 
   claim if are_in_order(spans) { rows_are_in_order(result) }
 
-  // Every span gets all the hooks that fit with the wall's shortest connector.
+  full_rows = fill_spans(spans, hook_width, shortest)
+  longest = full_rows.find_max_by(row => row.span.length()) else return []
+  tightest = full_rows.flat_map(row => row.connectors).min() else panic("every row has connectors")
+
+  var rows = List<Row>()
+  for index, full in full_rows {
+    invariant rows.size == index
+    invariant every i, row in rows {
+      is_tightened(
+        row,
+        full_rows[i],
+        if i == longest { tightest + 1 } else { tightest },
+        hook_width,
+      )
+    }
+
+    // Only the longest row stretches, so that the others take no more floor than they must.
+    limit = if index == longest { tightest + 1 } else { tightest }
+
+    // The rows at the wall's two ends have to reach its corners.
+    rows.push(full.tightened(limit, hook_width, at_start: index == 0 or index < longest))
+  }
+
+  // The tightest connector is left as it was. If the longest row was shortened, it has none as
+  // short.
+  prove any row in rows { row.connectors.has(tightest) }
+  prove rows[longest].span == full_rows[longest].span or is_held_back(rows[longest], rows)
+
+  rows
+}
+
+// Fills each span that has room for a hook from end to end, as if it were alone on its wall.
+fn fill_spans(spans: [Span], hook_width: Steps, shortest: Steps) -> List<Row> {
+  claim every row in result { spans.has(row.span) and is_full(row, hook_width, shortest) }
   claim every span in spans {
-    every row in result {
-      every length in row.connectors {
-        span.end - span.start < hook_width + 2 * length
-          or is_lined(span, result, hook_width, length)
-      }
+    if holds(span, 1, hook_width, shortest) {
+      any row in result { row.span == span }
     }
   }
 
-  // However far that was stretched, no span is left with bare room for two hooks as drawn.
-  claim every span in spans {
-    span.end - span.start < 2 * hook_width + 3 * shortest
-      or is_lined(span, result, hook_width, hook_width + 3 * shortest)
-  }
-
-  longest = spans.find_max_by(span => span.length()) else return []
-  connectors = spread(spans[longest].length(), hook_width, shortest)
-  connector = connectors.min() else panic("a span has at least one connector")
-
-  // The leftover is less than a repeat, and at least two connectors share it.
-  prove connector * connectors.size <= connectors.sum()
-  prove if connectors.size > 1 { 2 * connector < hook_width + 3 * shortest }
+  claim if are_in_order(spans) { rows_are_in_order(result) }
 
   var rows = List<Row>()
   for index, span in spans {
     invariant every row in rows {
-      any i in 0..index { is_inside(row.span, spans[i]) }
+      any i in 0..index { row.span == spans[i] }
     }
 
     invariant every i in 0..index {
-      spans[i].end - spans[i].start < hook_width + 2 * connector
-        or is_lined(spans[i], rows, hook_width, connector)
+      if holds(spans[i], 1, hook_width, shortest) {
+        any row in rows { row.span == spans[i] }
+      }
     }
 
-    invariant if index > longest { rows.has(Row { span: spans[longest], connectors }) }
-
-    invariant every row in rows {
-      every length in row.connectors { connector <= length <= connector + 1 }
-    }
-
-    if index == longest {
-      rows.push(Row { span, connectors })
-    } else if matching_row(span, hook_width, connector, at_start: index < longest) is some(row) {
-      rows.push(row)
-    }
+    row = Row { span, connectors: spread(span.length(), hook_width, shortest) }
+    if row.hooks() > 0 { rows.push(row) }
   }
 
   rows
 }
 
-// The row keeps to one end of the span, and leaves the rest to the plain run at the other.
-fn matching_row(span: Span, hook_width: Steps, connector: Steps, at_start: Bool) -> Row? {
-  claim if result is some(row) {
-    is_whole(row, hook_width) and every length in row.connectors { length == connector }
-  }
+spec fn is_full(row: Row, hook_width: Int, shortest: Int) -> Bool {
+  is_whole(row, hook_width)
+    and is_within_a_step(row, row)
+    and row.connectors.size > 1
+    and not holds(row.span, row.connectors.size, hook_width, shortest)
+    and every length in row.connectors { length >= shortest }
+}
 
-  claim (result is none) == (span.length() < hook_width + 2 * connector)
-  claim if result is some(row) {
-    is_inside(row.span, span)
-      and row.connectors.size > 1
-      and span.length() - row.span.length() < hook_width + connector
-  }
+spec fn is_tightened(row: Row, full: Row, limit: Int, hook_width: Int) -> Bool {
+  is_whole(row, hook_width)
+    and is_inside(row.span, full.span)
+    and row.connectors.size == full.connectors.size
+    and (row.span == full.span or any length in full.connectors { length > limit })
+    and every i, length in row.connectors { length == min(full.connectors[i], limit) }
+}
 
-  hooks = hooks_that_fit(span.length(), hook_width, connector)
-  if hooks == 0 { return none }
+// Shortens the connectors that are too long. The row keeps to one end of its span, and leaves the
+// rest to the plain run at the other.
+fn Row.tightened(self, limit: Steps, hook_width: Steps, at_start: Bool) -> Row {
+  proved require is_whole(self, hook_width) and every length in @connectors { length >= 0 }
+  claim is_tightened(result, self, limit, hook_width)
 
-  length = hooks * (hook_width + connector) + connector
-  start = if at_start { span.start } else { span.end - length }
-  Row { span: Span { start, end: start + length }, connectors: List.filled(hooks + 1, connector) }
+  connectors = @connectors.map(length => min(length, limit))
+  length = @hooks() * hook_width + connectors.sum()
+  start = if at_start { @span.start } else { @span.end - length }
+  Row { span: Span { start, end: start + length }, connectors }
 }
 
 // Returns the connectors' lengths, so there's one more than there are hooks. If no hook fits, the
@@ -233,8 +245,16 @@ test "a span that's too short for a hook is one plain run" {
   expect spread(1, 4, 3) == [1]
 }
 
+fn describe_rows(ends: [(Int, Int)]) -> List<Text> {
+  spans = ends.map(((start, end)) => Span { start, end })
+  fit_rows(spans, 4, 1).map(row => "{row.span.start} to {row.span.end}: {row.connectors}")
+}
+
 test "shorter spans on the same wall copy the longest one's spacing" {
-  spans = [(0, 11), (13, 31), (33, 36), (38, 53)].map(((start, end)) => Span { start, end })
-  expect fit_rows(spans, 4, 1).map(row => "{row.span.start} to {row.span.end}: {row.connectors}")
+  expect describe_rows([(0, 11), (13, 31), (33, 36), (38, 53)])
     == ["0 to 11: [1, 1, 1]", "13 to 31: [2, 1, 2, 1]", "42 to 53: [1, 1, 1]"]
+}
+
+test "a longer span gives up its stretched connectors, and a shorter one never its hook" {
+  expect describe_rows([(0, 10), (12, 18)]) == ["0 to 8: [2, 2]", "12 to 18: [1, 1]"]
 }

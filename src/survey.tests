@@ -147,6 +147,8 @@ pub fn survey(picture: Picture, outline: Outline, repeat: Repeat, pieces: Pieces
 
 data Stretch { start: Int, end: Int }
 
+fn Stretch.length(self) -> Int { @end - @start }
+
 // A connector on the track may reach a column that isn't clear. One above it needs a square to step
 // across in, and so it does at a plain bend.
 fn Finding.clear_stretches(self, repeat: Repeat, is_clear: fn(Int) -> Bool) -> List<Stretch> {
@@ -236,38 +238,32 @@ fn Finding.read_rows(
   stretches: [Stretch],
   repeat: Repeat,
 ) -> List<Stretch> {
+  var lined = List<(Stretch, Int)>()
   for stretch in stretches {
-    expect gaps(stretch, hooks, repeat).size - 1
-      == most_hooks(stretch, repeat.width, repeat.connector)
+    count = most_hooks(stretch, repeat.width, repeat.connector)
+    expect gaps(stretch, hooks, repeat).size - 1 == count
+    if count > 0 { lined.push((stretch, count)) }
   }
 
-  longest = stretches.min_by(stretch => stretch.start - stretch.end) else return []
-  drawn = gaps(longest, hooks, repeat)
-  shortest = drawn.min() else panic("there's a gap even with no hooks")
+  // The most crowded stretch says how long the wall's connectors can be.
+  shortest = lined
+      .map(((stretch, count)) => (stretch.length() - count * repeat.width) / (count + 1))
+      .min()
+    else return []
 
+  longest = lined.find_min_by(((stretch, _)) => -stretch.length()) else panic("one is lined")
   var rows = List<Stretch>()
-  for stretch in stretches {
-    var row = stretch
-    if stretch != longest {
-      count = most_hooks(stretch, repeat.width, shortest)
-      expect gaps(stretch, hooks, repeat).size - 1 == count
+  for index, (stretch, count) in lined {
+    limit = if index == longest { shortest + 1 } else { shortest }
+    length = min(stretch.length(), count * repeat.width + (count + 1) * limit)
 
-      // The row keeps to the end that's away from the longest stretch.
-      length = count * repeat.width + (count + 1) * shortest
-      if stretch.start < longest.start {
-        row.end = row.start + length
-      } else {
-        row.start = row.end - length
-      }
-
-      expect gaps(row, hooks, repeat).all(gap => gap == shortest) or count == 0
-    }
-
+    // The first row keeps to its start, and the others to the end that's away from the longest.
+    start = if index < max(longest, 1) { stretch.start } else { stretch.end - length }
+    row = Stretch { start, end: start + length }
     connectors = gaps(row, hooks, repeat)
-    if connectors.size > 1 {
-      rows.push(row)
-      @connectors.extend(connectors)
-    }
+    expect connectors.all(gap => shortest <= gap <= limit)
+    rows.push(row)
+    @connectors.extend(connectors)
   }
 
   expect @connectors.size == hooks.size + rows.size
