@@ -46,6 +46,12 @@ pub fn Area.overlaps(self, other: Area) -> Bool {
     if @has(point) and other.has(point) { result }
   }
 
+  // Areas that are said to overlap do share a point, unless one of them has none.
+  claim if result and @has(@low) and other.has(other.low) {
+    shared_point = Point { x: max(@low.x, other.low.x), y: max(@low.y, other.low.y) }
+    @has(shared_point) and other.has(shared_point)
+  }
+
   @low.x <= other.high.x
     and other.low.x <= @high.x
     and @low.y <= other.high.y
