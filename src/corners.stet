@@ -25,7 +25,8 @@ pub fn Pieces.at(self, corner: Corner) -> Piece {
 const density_cost = 2  // for each point too many or too few, beside the hook's share of its area
 const column_cost = 1   // for each column that's taken from a wall
 
-// This much takes well under a second. A larger hook gets a narrower search, and not a longer one.
+// This much takes under a second for a hook that's up to 20 steps high. A larger one gets a
+// narrower search, though a sparse one still takes seconds at 100 steps, and a minute at 200.
 const default_effort = 4_000_000
 
 pub fn find_pieces(repeat: Repeat, effort: Int = default_effort) -> Pieces {
