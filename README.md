@@ -53,11 +53,12 @@ to accept just such lines, and nothing is drawn without it. That the layout alwa
 - Every wall is in the plan, and the two walls at a corner agree on its piece, which is the one for
   that kind of corner.
 
-**Proved,** given the list of what stands in a wall's way. Making that list is only tested.
+**Proved,** of the rows that are worked out for a wall, given the list of what stands in its way.
+Making that list, and putting every wall's rows in the plan, are only tested.
 - No clear stretch is missed, and no hook stands in a column that's on the list.
 - Every clear stretch gets all the hooks that fit as you drew them.
 - If a hook fits in the longest, its row fills it from end to end, unless that would put the wall's
-  connectors two steps apart.
+  connectors two steps apart. That can only happen on a wall that's split by a narrow place.
 
 **Proved,** of the line: the turns that the picture is drawn through leave out only points that lie
 midway on a straight stroke. Writing them as SVG is only tested.
@@ -77,4 +78,5 @@ follows the plan and stays on the floor, the SVG and the schedule.
   schedule has its length and a piece at every corner.
 
 The corner search keeps only its most promising paths, so it may miss the closest likeness. How its
-pieces look is tested on one repeat.
+pieces look is tested on one repeat. It takes under a second for a repeat that's up to 20 steps high,
+but can take a minute for one of 200.
