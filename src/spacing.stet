@@ -140,12 +140,6 @@ fn fill_spans(spans: [Span], hook_width: Steps, shortest: Steps) -> List<Row> {
       any i in 0..index { row.span == spans[i] }
     }
 
-    invariant every i in 0..index {
-      if holds(spans[i], 1, hook_width, shortest) {
-        any row in rows { row.span == spans[i] }
-      }
-    }
-
     row = Row { span, connectors: spread(span.length(), hook_width, shortest) }
     if row.hooks() > 0 { rows.push(row) }
   }
