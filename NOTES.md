@@ -1,16 +1,11 @@
 # Notes
 
 ## Open questions about the spec
-- **What happens where the room is too narrow for hooks?** The spec only speaks of short walls. Here
-  the line runs plain wherever hooks would meet the far side. Such a plain run isn't a connector.
-- **What if a part of the room is one grid step wide?** A line can't go in and come back without
-  touching itself, so that room is refused, and the message names the walls.
-- **Should two corner pieces be kept where they only just fit?** If the connectors run above the
-  repeat's bottom row, each piece asks for a spare square at both ends. So with twist.key, a passage
-  10 or 11 steps wide ends in plain bends, though two pieces and a short straight run would fit.
-- **May a hook stand in front of another wall's connector?** Here it may not, so in a tight place a
-  longer wall's stretched connectors can cost a shorter wall a hook. Allowing it would fit more hooks,
-  but the two walls' patterns would interlock.
+- **Does a side stand off a wall that's just past its end?** Here it does, if the wall faces the same
+  way and comes within the margin of that end, since such a wall can hold the side back. So a shallow
+  post in a corner, if it's the nearest, gives its number to the side that runs along the main wall.
+- **How large may a measurement be?** The ticket gives no limit, but exact arithmetic needs one. A step
+  or a margin above 10^14 is a bad option, and an outline that's more than that round is "too long".
 
 ## Rules that must always hold
 1. The border is one closed line, and it never touches itself.
@@ -19,19 +14,28 @@
 4. A wall that's too short for a hook gets a plain run, and one with room gets all the hooks that fit.
 5. The border stays on the floor, and goes along every wall, into every alcove.
 6. A corner piece carries the line on from one wall's repeats to the next wall's.
+7. No square of the border is nearer to any measured wall than the margin.
+8. The marks are true: each hook of a wall's repeats is listed once, just where the picture has it.
+
+With `--step`, the chalk line is the room in rules 1 to 6 and in the rules of the layout below, and its
+sides are the walls.
 
 ## Other rules
 - The line runs through the middles of the floor's grid squares, and the repeat's bottom row is in the
-  squares beside the wall. There's no margin.
+  squares beside the wall.
 - The repeat reads left to right on the south wall, whichever way the outline was walked.
 - Lines of the outline that go the same way in a row are one wall, as are the last and the first.
-- A wall's length is a whole number below 2^31. Memory runs out long before that, at about 50 bytes for
-  each step of the line.
+- Without `--step`, a wall's length is a whole number below 2^31. Memory runs out long before that, at
+  about 50 bytes for each step of the line.
+- Without `--step`, a room with a part that's one step wide is refused, and the message names the walls.
+- The line runs plain wherever hooks would meet the far side. Such a plain run isn't a connector.
 - A repeat that's drawn with no connector gets one of a single step.
 - There's a connector at each end of a row of hooks too, and those count in rule 3.
 - All inside corners have the same piece, and so do all outside corners.
 - A corner is a plain bend if its piece would reach into a third wall's band, or into another piece,
-  counting any spare squares. The hooks on its walls may then run up to the bend.
+  counting any spare squares. The hooks on its walls may then run up to the bend. If the connectors run
+  above the repeat's bottom row, a piece needs a spare square at both ends, even where it would just fit
+  without them.
 - Where two walls' hooks would need the same floor, the longer wall gets it. A row of hooks needs the
   band's whole depth, over its connectors too. Of two equally long walls, the one that's listed first
   gets it, or the one that's listed last if the outline was walked clockwise.
@@ -43,3 +47,15 @@
   counts as the longest.
 - A plain run goes along the wall. Only one that joins two corner pieces stays on the connectors' row.
 - `--out` may not name one of the inputs.
+- The grid is placed by the longest wall with the floor to its north and the longest with the floor to
+  its south, or the outermost of equals. Both get the same gap to a grid line on their floor's side, the
+  smallest that's at least the margin. Likewise for east and west.
+- A square is usable if, grown by the margin on all four sides, it lies within the room. It may touch a
+  wall. The chalk line goes around the usable squares that are in a 2 by 2 block of usable squares.
+- Parts of the chalk line that meet only at a corner, or share only one square, are "too narrow".
+- A side takes the number of the nearest wall that it stands off, or the first listed of those. Between
+  equally long sides, those numbers say which is listed first.
+- A measured outline that doesn't close, or runs into itself, is reported as that, even if it's also more
+  than 1,000,000 steps round.
+- With `--marks`, the schedule still goes to standard error. If the picture can't be saved, no marks are
+  printed.
