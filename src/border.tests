@@ -4,6 +4,7 @@ import ./corners { Pieces }
 import ./drawings { Drawing }
 import ./grid { Heading, Point }
 import ./layout
+import ./marks
 import ./outlines { Outline }
 import ./pictures { Picture }
 import ./room { Room }
@@ -73,6 +74,7 @@ fn expect_rules(outline: Outline, drawing: Drawing, pieces: Pieces) -> List<Side
   picture = Picture.read(svg.draw(room, line))
   findings = survey.survey(picture, outline, drawing.repeat, pieces)
   survey.expect_schedule(schedule.describe(sides, line), findings, picture)
+  survey.expect_marks(marks.describe(room, sides, repeat), findings, outline.is_clockwise, repeat)
   expect picture.line.size == line.points.size
   expect sides.map(side => side.wall) == room.walls
   for wall in outline.walls {

@@ -1,10 +1,11 @@
-// greek-key REPEAT ROOM [-o FILE]
+// greek-key REPEAT ROOM [-o FILE] [--marks]
 import cli
 import io
 import system
 import ./border
 import ./corners
 import ./layout
+import ./marks
 import ./repeat { Repeat }
 import ./room { Room }
 import ./schedule
@@ -15,6 +16,7 @@ data Options {
   repeat: cli.File,  // one repeat, drawn with +, - and |
   room: cli.File,    // the room's outline, with a wall such as "east 40" on each line
   out: cli.File?,    // save the picture here, and don't print it
+  marks: Bool,       // print where each hook begins, in place of the picture
 }
 
 Options is cli.Cli { repeat as "REPEAT", room as "ROOM", out as "-o --out" }
@@ -43,9 +45,17 @@ fn run(options: Options) {
 
   sides = layout.plan(room, repeat, corners.find_pieces(repeat))
   line = border.trace_line(sides, repeat)
-  picture = svg.draw(room, line)
-  io.save_or_print(options.out?.path(), add => add(picture)) catch e {
-    fail Failure.write_failed("couldn't write the picture: {e}")
+  if options.out is not none or not options.marks {
+    picture = svg.draw(room, line)
+    io.save_or_print(options.out?.path(), add => add(picture)) catch e {
+      fail Failure.write_failed("couldn't write the picture: {e}")
+    }
+  }
+
+  if options.marks {
+    io.with_stdout(add => add(marks.describe(room, sides, repeat))) catch e {
+      fail Failure.write_failed("couldn't write the marks: {e}")
+    }
   }
 
   // This goes to standard error, so that it can't end up in the picture.

@@ -6,10 +6,16 @@ import ./samples
 import ./survey
 
 const key = "+-+\n| |\n+ +-+\n"
+const spiral: Str = embed "../examples/spiral.key"
 const hall = "east 8\nnorth 5\nwest 8\nsouth 5\n"
 
 fn with_tool(scene: fn()) {
-  scenarios.run(main, autostart: false, files: [("key", key), ("hall", hall)], scene)
+  scenarios.run(
+    main,
+    autostart: false,
+    files: [("key", key), ("spiral", spiral), ("hall", hall)],
+    scene,
+  )
 }
 
 fn refused(exit_code: u8, message: Str) -> CommandResult {
@@ -60,6 +66,26 @@ test "the saved picture and the schedule match the two files" (seed: u64) with s
     picture = Picture.read(read_file("out.svg") else panic("nothing was saved"))
     findings = survey.survey(picture, outline, drawing.repeat, corners.find_pieces(drawing.repeat))
     survey.expect_schedule(ran.stderr, findings, picture)
+  })
+}
+
+test "the marks are printed in place of the picture, which is still saved" with scenarios {
+  with_tool(() => {
+    write_file("room", "east 33\nnorth 14\nwest 33\nsouth 14\n")
+    drawn = run_command("spiral room")
+    stdout = """
+      line 1: east 33, gap 0, hooks at 6 11 17 22
+      line 2: north 14, gap 0, no hooks
+      line 3: west 33, gap 0, hooks at 6 11 17 22
+      line 4: south 14, gap 0, no hooks
+
+      """
+    expect run_command("spiral room --marks") == CommandResult { ..drawn, stdout }
+    expect run_command("spiral room --marks -o out.svg") == CommandResult { ..drawn, stdout }
+    expect read_file("out.svg") == drawn.stdout
+
+    unsaved = run_command("spiral room --marks -o missing/out.svg")
+    expect unsaved.exit_code == 3 and unsaved.stdout == ""
   })
 }
 

@@ -6,7 +6,7 @@ import ./room { Corner, Wall }
 
 // What the user wrote, and what they meant by it. The walls go counterclockwise, and the room's
 // bounds start at (0, 0).
-pub data Outline { text: Text, walls: List<Wall> }
+pub data Outline { text: Text, walls: List<Wall>, is_clockwise: Bool = false }
 
 // Takes the corners counterclockwise, and writes a line for each wall in that order.
 pub fn Outline.of(corners: [Point]) -> Outline {
@@ -25,7 +25,8 @@ pub fn Outline.walked(corners: [Point], edit rng: random.Rng) -> Outline {
 
   door = rng.below(parts.size)
   var walk = parts[door..] + parts[..door]
-  if rng.chance(0.5) {
+  is_clockwise = rng.chance(0.5)
+  if is_clockwise {
     walk = walk.reversed().map(((index, heading, length)) => (index, heading.opposite(), length))
   }
 
@@ -33,7 +34,7 @@ pub fn Outline.walked(corners: [Point], edit rng: random.Rng) -> Outline {
   for line, (index, _, _) in reverse walk { walls[index].line_number = line + 1 }
 
   text = walk.map(((_, heading, length)) => "{heading.name} {length}").join("\n")
-  Outline { text, walls }
+  Outline { text, walls, is_clockwise }
 }
 
 pub fn text_of(corners: [Point]) -> Text {

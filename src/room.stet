@@ -16,7 +16,10 @@ pub data Wall {
 }
 
 // The walls go counterclockwise. Neither they nor their tracks touch, except at their corners.
-pub type Room { pub readonly walls: List<Wall> }
+pub type Room {
+  pub readonly walls: List<Wall>,
+  pub readonly is_clockwise: Bool,  // whether the user walked the other way
+}
 
 pub type RoomError =
   | bad_wall(line_number: Int)
@@ -64,7 +67,9 @@ pub fn Room.parse(outline: Str) -> Room {
 
   if gap != Point { x: 0, y: 0 } { fail RoomError.not_closed(gap) }
 
-  walls = build_walls(counterclockwise(join_straight_legs(legs)))
+  joined = join_straight_legs(legs)
+  is_clockwise = turns_clockwise(joined)
+  walls = build_walls(if is_clockwise { walked_back(joined) } else { joined })
   if find_meeting_walls(walls) is some((a, b)) {
     (first, second) = line_numbers(walls[a], walls[b])
     fail RoomError.walls_meet(first, second)
@@ -75,7 +80,7 @@ pub fn Room.parse(outline: Str) -> Room {
     fail RoomError.too_narrow(first, second)
   }
 
-  Room { walls }
+  Room { walls, is_clockwise }
 }
 
 fn line_numbers(a: Wall, b: Wall) -> (Int, Int) {
@@ -121,13 +126,16 @@ fn join_straight_legs(legs: [Leg]) -> List<Leg> {
   joined
 }
 
-fn counterclockwise(take legs: List<Leg>) -> List<Leg> {
+fn turns_clockwise(legs: [Leg]) -> Bool {
   var left_turns = 0
   for index, leg in legs {
     if legs[(index + 1) % legs.size].heading == leg.heading.left() { left_turns += 1 }
   }
 
-  if 2 * left_turns > legs.size { return legs }
+  2 * left_turns <= legs.size
+}
+
+fn walked_back(legs: [Leg]) -> List<Leg> {
   legs.reversed().map(leg => Leg { ..leg, heading: leg.heading.opposite() })
 }
 

@@ -15,7 +15,7 @@ pub data Finding {
   last_piece: Piece?,
   start: Int,
   end: Int,
-  hooks: Int = 0,
+  hooks: List<Int> = [],  // the column where each one starts
   connectors: List<Int> = [],
   plain: Int = 0,
 }
@@ -213,7 +213,7 @@ fn Finding.read_path(
     }
   }
 
-  @hooks = hooks.size
+  @hooks = hooks
   rows = @read_rows(hooks, stretches, repeat)
   joins_pieces = @first_piece is not none
     and @last_piece is not none
@@ -295,7 +295,7 @@ pub fn expect_schedule(schedule: Text, findings: [Finding], picture: Picture) {
     expected.push(finding.schedule_line())
   }
 
-  repeats = findings.sum(finding => finding.hooks).with_noun("repeat", "repeats")
+  repeats = findings.sum(finding => finding.hooks.size).with_noun("repeat", "repeats")
   pieces = findings.count(finding => finding.first_piece is not none)
   expected.push(
     "{repeats}, and pieces at {pieces} of {picture.floor.size} corners, "
@@ -314,5 +314,35 @@ fn Finding.schedule_line(self) -> Text {
 
   pieces = (if @first_piece is none { 0 } else { 1 }) + (if @last_piece is none { 0 } else { 1 })
   connectors = if kinds.is_empty() { "none" } else { kinds.join(", ") }
-  "{@wall.line_number} {@wall.length} {@hooks} {@plain} {pieces} {connectors}"
+  "{@wall.line_number} {@wall.length} {@hooks.size} {@plain} {pieces} {connectors}"
+}
+
+// Returns how many steps the walk takes along the wall before it reaches each hook.
+pub fn Finding.steps_to_hooks(self, is_clockwise: Bool, repeat: Repeat) -> List<Int> {
+  first = if is_clockwise { @wall.start.moved(@wall.heading, @wall.length) } else { @wall.start }
+  @hooks
+    .map(hook => {
+      corners = squares(@wall, hook, hook + repeat.width, 0)
+        .flat_map(square => [square, square.moved(:east).moved(:north)])
+      corners
+          .map(
+            at => ((at.x - first.x) * @wall.heading.dx + (at.y - first.y) * @wall.heading.dy).abs()
+          )
+          .min()
+        else panic("a hook has squares")
+    })
+    .sorted()
+}
+
+// The marks have to list just the hooks that were found in the picture.
+pub fn expect_marks(marks: Text, findings: [Finding], is_clockwise: Bool, repeat: Repeat) {
+  expected: List<Text> = findings.sorted_by(finding => finding.wall.line_number).map(finding => {
+    Wall { line_number, heading, length, .. } = finding.wall
+    walked = if is_clockwise { heading.opposite() } else { heading }
+    places = finding.steps_to_hooks(is_clockwise, repeat).map(steps => "{steps}")
+    hooks = if places.is_empty() { "no hooks" } else { "hooks at {places.join(" ")}" }
+    "line {line_number}: {walked.name} {length}, gap 0, {hooks}\n"
+  })
+
+  expect marks == expected.join("")
 }
