@@ -1,5 +1,8 @@
 // Reads a room's outline, which lists the walls in order, one on each line, as in "east 40".
 import ./grid { Area, Heading, Point, find_overlap }
+import ./measure { Step }
+
+const max_steps_round = 1_000_000  // A measured outline that's longer probably mixes units.
 
 // A corner of the room itself is an inside corner. One that juts into the room is an outside
 // corner.
@@ -15,11 +18,14 @@ pub data Wall {
   last_corner: Corner,
 }
 
-// The walls go counterclockwise. Neither they nor their tracks touch, except at their corners.
-pub type Room {
+// An outline that closes. Its walls go counterclockwise, and only touch at their corners.
+pub type Walk {
   pub readonly walls: List<Wall>,
   pub readonly is_clockwise: Bool,  // whether the user walked the other way
 }
+
+// A walk that's in steps, and in which the walls' tracks only touch at their corners too.
+pub type Room { pub readonly walls: List<Wall>, pub readonly is_clockwise: Bool }
 
 pub type RoomError =
   | bad_wall(line_number: Int)
@@ -27,6 +33,10 @@ pub type RoomError =
   | not_closed(gap: Point)
   | walls_meet(first_line: Int, second_line: Int)
   | too_narrow(first_line: Int, second_line: Int)
+  | bad_measured_wall(line_number: Int)
+  | measured_not_closed(gap: Point)
+  | too_many_steps
+  | too_many_ticks
 
 pub fn RoomError.message(self) -> Text {
   match self {
@@ -34,39 +44,71 @@ pub fn RoomError.message(self) -> Text {
       "line {line_number}: expected north, south, east or west, and then a whole number of steps "
         + "from 1 to {i32.max_value()}"
     :no_walls => "there are no walls"
-    :not_closed(gap) => "the outline ends {describe_offset(gap)} of where it starts"
+    :not_closed(gap) => describe_miss(gap, steps => steps.with_noun("step", "steps"))
     :walls_meet(first, second) => "the walls on lines {first} and {second} run into each other"
     :too_narrow(first, second) =>
       "the walls on lines {first} and {second} are one step apart, so the line would touch itself"
+    :bad_measured_wall(line_number) =>
+      "line {line_number}: expected north, south, east or west, and then a length above 0 with "
+        + "three decimals at most"
+    :measured_not_closed(gap) => describe_miss(gap, ticks => measure.describe(ticks))
+    :too_many_steps =>
+      "the outline is too long, at more than {max_steps_round.with_commas()} steps round, so check "
+        + "that it's in the same unit as --step"
+    :too_many_ticks =>
+      "the outline is too long, at more than {measure.describe(measure.max_ticks)} round"
   }
 }
 
-fn describe_offset(offset: Point) -> Text {
+fn describe_miss(offset: Point, describe_length: fn(Int) -> Text) -> Text {
   var parts = List<Text>()
   for heading in Heading.all {
-    steps = offset.x * heading.dx + offset.y * heading.dy
-    if steps > 0 {
-      parts.push("{steps.with_noun("step", "steps")} {heading.name}")
-    }
+    length = offset.x * heading.dx + offset.y * heading.dy
+    if length > 0 { parts.push("{describe_length(length)} {heading.name}") }
   }
 
-  parts.join(" and ")
+  "the outline ends {parts.join(" and ")} of where it starts"
 }
 
 // One line of the outline.
 data Leg { line_number: Int, heading: Heading, length: Int }
 
 pub fn Room.parse(outline: Str) -> Room {
-  legs = parse_legs(outline)
-  if legs.is_empty() { fail RoomError.no_walls }
+  legs = parse_legs(outline, parse_leg_in_steps)
+  if find_miss(legs) is some(gap) { fail RoomError.not_closed(gap) }
 
+  Room.of(Walk.of(legs))
+}
+
+// The walls' positions and lengths are in ticks.
+pub fn Walk.parse_measured(outline: Str, step: Step) -> Walk {
+  legs = parse_legs(outline, parse_measured_leg)
+
+  // Within this limit, no position in the room can overflow.
+  var ticks_round = 0
+  for leg in legs {
+    ticks_round += leg.length
+    if ticks_round > measure.max_ticks { fail RoomError.too_many_ticks }
+  }
+
+  if find_miss(legs) is some(gap) { fail RoomError.measured_not_closed(gap) }
+
+  walk = Walk.of(legs)
+  if ticks_round.ceil_div(step) > max_steps_round { fail RoomError.too_many_steps }
+  walk
+}
+
+// Returns where the walk ends, unless that's where it starts.
+fn find_miss(legs: [Leg]) -> Point? {
   gap = Point {
     x: legs.sum(leg => leg.heading.dx * leg.length),
     y: legs.sum(leg => leg.heading.dy * leg.length),
   }
 
-  if gap != Point { x: 0, y: 0 } { fail RoomError.not_closed(gap) }
+  if gap == Point { x: 0, y: 0 } { none } else { gap }
+}
 
+fn Walk.of(legs: [Leg]) -> Walk {
   joined = join_straight_legs(legs)
   is_clockwise = turns_clockwise(joined)
   walls = build_walls(if is_clockwise { walked_back(joined) } else { joined })
@@ -75,6 +117,11 @@ pub fn Room.parse(outline: Str) -> Room {
     fail RoomError.walls_meet(first, second)
   }
 
+  Walk { walls, is_clockwise }
+}
+
+fn Room.of(take walk: Walk) -> Room {
+  Walk { walls, is_clockwise } = take walk
   if find_narrow_gap(walls) is some((a, b)) {
     (first, second) = line_numbers(walls[a], walls[b])
     fail RoomError.too_narrow(first, second)
@@ -87,24 +134,43 @@ fn line_numbers(a: Wall, b: Wall) -> (Int, Int) {
   (min(a.line_number, b.line_number), max(a.line_number, b.line_number))
 }
 
-fn parse_legs(outline: Str) -> List<Leg> {
+fn parse_legs(outline: Str, parse_leg: fn(Str, Int) -> Leg fails RoomError) -> List<Leg> {
   var legs = List<Leg>()
   for index, line in outline.lines() {
     (content, _) = line.cut('#')
     if content.is_blank() { continue }
-    legs.push(parse_leg(content, index + 1) else fail RoomError.bad_wall(index + 1))
+    legs.push(parse_leg(content, index + 1))
   }
 
+  if legs.is_empty() { fail RoomError.no_walls }
   legs
 }
 
-fn parse_leg(text: Str, line_number: Int) -> Leg? {
+fn heading_and_number(text: Str) -> (Heading, Str)? {
   [direction, number] = text.words().list() else return none
-  heading = try Heading.from_name(direction.lower_ascii())
+  (try Heading.from_name(direction.lower_ascii()), number)
+}
+
+fn parse_leg_in_steps(text: Str, line_number: Int) -> Leg {
+  (heading, number) = heading_and_number(text) else fail RoomError.bad_wall(line_number)
+  length = number.parse_digits(10) else fail RoomError.bad_wall(line_number)
 
   // With 32-bit lengths, no position in the room can overflow.
-  length = try i32.of(try number.parse_digits(10))
-  if length == 0 { none } else { Leg { line_number, heading, length } }
+  if not 1 <= length <= i32.max_value() { fail RoomError.bad_wall(line_number) }
+  Leg { line_number, heading, length }
+}
+
+fn parse_measured_leg(text: Str, line_number: Int) -> Leg {
+  (heading, number) = heading_and_number(text) else fail RoomError.bad_measured_wall(line_number)
+  length = measure.parse(number) catch problem {
+    match problem {
+      :malformed => fail RoomError.bad_measured_wall(line_number)
+      :too_large => fail RoomError.too_many_ticks
+    }
+  }
+
+  if length == 0 { fail RoomError.bad_measured_wall(line_number) }
+  Leg { line_number, heading, length }
 }
 
 // A wall may be measured in parts, and the outline may start in the middle of one.

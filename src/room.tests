@@ -96,3 +96,42 @@ test "a room is refused just when its walls meet or it's too narrow" (seed: u64)
     expect_judged_fairly(samples.with_wall_pushed(corners, edit rng, deepest: 16), edit rng)
   }
 }
+
+fn measured_refusal(outline: Str, step: Str = "1") -> Text {
+  ticks = measure.parse(step)
+  _ = Walk.parse_measured(outline, ticks) catch RoomError(e) { return e.message() }
+  "accepted"
+}
+
+test "a measured outline is read exactly, however narrow it is" {
+  walk = Walk.parse_measured("north 0.1\nnorth 0.2\neast 0.001\nsouth 0.3\nwest 0.001", 10_000)
+  expect walk.is_clockwise
+  expect walk.walls.map(wall => (wall.line_number, wall.length))
+    == [(5, 10), (4, 3000), (3, 10), (1, 3000)]
+}
+
+test "a measured wall needs a direction and a length above 0" {
+  line = each("east", "up 3", "east 0.000", "east -3", "east 2.", "east 0.0005", "east 3 4")
+  expect Walk.parse_measured("north 1\n{line}", 10) fails RoomError.bad_measured_wall(2)
+}
+
+test "a measured outline has to close exactly, and not run into itself" {
+  expect measured_refusal("# nothing") == "there are no walls"
+  expect measured_refusal("east 362\nnorth 283.5\nwest 361.25\nsouth 283.501")
+    == "the outline ends 0.75 east and 0.001 south of where it starts"
+  expect measured_refusal("east 0.4\nnorth 0.2\nwest 0.2\nsouth 0.4\nwest 0.2\nnorth 0.2")
+    == "the walls on lines 1 and 4 run into each other"
+}
+
+test "a measured outline may be a million steps round, and no more" {
+  expect measured_refusal("east 300\nnorth 200\nwest 300\nsouth 200", "0.001") == "accepted"
+  expect measured_refusal("east 300000.001\nnorth 200000\nwest 300000.001\nsouth 200000")
+    == "the outline is too long, at more than 1,000,000 steps round, so check that it's in the "
+      + "same unit as --step"
+}
+
+test "lengths that are too large to add up are refused" {
+  length = each("100000000000000", "9".repeat(30))
+  expect measured_refusal("east {length}\n".repeat(20), "100000000000000")
+    == "the outline is too long, at more than 100000000000000 round"
+}
