@@ -22,6 +22,9 @@ pub fn Point.moved(self, heading: Heading, steps: Int = 1) -> Point {
   Point { x: @x + heading.dx * steps, y: @y + heading.dy * steps }
 }
 
+// How far a point is from (0, 0), counting only what goes this way.
+pub fn Point.distance_toward(self, heading: Heading) -> Int { @x * heading.dx + @y * heading.dy }
+
 // A rectangle of grid points, which includes its edges.
 pub data Area { low: Point, high: Point }
 

@@ -12,6 +12,9 @@ pub const max_ticks = 100_000_000_000_000 * ticks_per_unit
 pub type Ticks = Int where 0 <= it <= max_ticks
 pub type Step = Int where 1 <= it <= max_ticks
 
+// The side of a grid square, and the least distance from a wall to the border's squares.
+pub data Scale { step: Step, margin: Ticks }
+
 pub type NumberError = malformed | too_large
 
 pub fn parse(number: Str) -> Ticks {

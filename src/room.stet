@@ -63,7 +63,7 @@ pub fn RoomError.message(self) -> Text {
 fn describe_miss(offset: Point, describe_length: fn(Int) -> Text) -> Text {
   var parts = List<Text>()
   for heading in Heading.all {
-    length = offset.x * heading.dx + offset.y * heading.dy
+    length = offset.distance_toward(heading)
     if length > 0 { parts.push("{describe_length(length)} {heading.name}") }
   }
 
@@ -233,7 +233,7 @@ fn find_meeting_walls(walls: [Wall]) -> (Int, Int)? {
     if walls[next].heading == wall.heading.opposite() { return (index, next) }
   }
 
-  find_overlap(walls.map(wall => Area.between(wall.start, wall.end())))
+  find_overlap(walls.map(wall => wall.area()))
 }
 
 fn find_narrow_gap(walls: [Wall]) -> (Int, Int)? {
@@ -245,6 +245,11 @@ fn find_narrow_gap(walls: [Wall]) -> (Int, Int)? {
 }
 
 pub fn Wall.end(self) -> Point { @start.moved(@heading, @length) }
+
+pub fn Wall.area(self) -> Area { Area.between(@start, @end()) }
+
+// Where a wall is, on a scale that runs across it and grows toward its floor.
+pub fn Wall.level(self) -> Int { @start.distance_toward(@heading.left()) }
 
 // How many squares along a wall a square is, and how many lie between the two. These say it for
 // each heading in turn, to check the geometry below.
