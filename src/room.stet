@@ -37,6 +37,7 @@ pub type RoomError =
   | measured_not_closed(gap: Point)
   | too_many_steps
   | too_many_ticks
+  | no_chalk_line
 
 pub fn RoomError.message(self) -> Text {
   match self {
@@ -57,6 +58,9 @@ pub fn RoomError.message(self) -> Text {
         + "that it's in the same unit as --step"
     :too_many_ticks =>
       "the outline is too long, at more than {measure.describe(measure.max_ticks)} round"
+    :no_chalk_line =>
+      "the floor is too narrow: inside the margin, it has to be in one piece that's at least two "
+        + "steps wide throughout"
   }
 }
 
@@ -71,7 +75,7 @@ fn describe_miss(offset: Point, describe_length: fn(Int) -> Text) -> Text {
 }
 
 // One line of the outline.
-data Leg { line_number: Int, heading: Heading, length: Int }
+pub data Leg { line_number: Int, heading: Heading, length: Int }
 
 pub fn Room.parse(outline: Str) -> Room {
   legs = parse_legs(outline, parse_leg_in_steps)
@@ -111,13 +115,22 @@ fn find_miss(legs: [Leg]) -> Point? {
 fn Walk.of(legs: [Leg]) -> Walk {
   joined = join_straight_legs(legs)
   is_clockwise = turns_clockwise(joined)
-  walls = build_walls(if is_clockwise { walked_back(joined) } else { joined })
+  Walk(Point { x: 0, y: 0 }, if is_clockwise { walked_back(joined) } else { joined }, is_clockwise)
+}
+
+fn Walk.new(start: Point, legs: [Leg], is_clockwise: Bool) -> Walk {
+  walls = build_walls(start, legs)
   if find_meeting_walls(walls) is some((a, b)) {
     (first, second) = line_numbers(walls[a], walls[b])
     fail RoomError.walls_meet(first, second)
   }
 
   Walk { walls, is_clockwise }
+}
+
+// Takes a leg for each wall, counterclockwise from `start` and back to it.
+pub fn Room.new(start: Point, legs: [Leg], is_clockwise: Bool) -> Room {
+  Room.of(Walk(start, legs, is_clockwise))
 }
 
 fn Room.of(take walk: Walk) -> Room {
@@ -205,8 +218,8 @@ fn walked_back(legs: [Leg]) -> List<Leg> {
   legs.reversed().map(leg => Leg { ..leg, heading: leg.heading.opposite() })
 }
 
-fn build_walls(legs: [Leg]) -> List<Wall> {
-  var walls = List<Wall>(), start = Point { x: 0, y: 0 }
+fn build_walls(first_start: Point, legs: [Leg]) -> List<Wall> {
+  var walls = List<Wall>(), start = first_start
   for index, leg in legs {
     walls.push(Wall {
       line_number: leg.line_number,

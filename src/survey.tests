@@ -31,7 +31,7 @@ pub fn measure(wall: Wall, square: Point) -> Point {
   }
 }
 
-fn square_at(wall: Wall, along: Int, depth: Int) -> Point {
+pub fn square_at(wall: Wall, along: Int, depth: Int) -> Point {
   Point { x, y } = wall.start
   match wall.heading {
     :east => Point { x: x + along, y: y + depth }

@@ -1,11 +1,12 @@
 // Rooms that were measured with a tape, and a slow model of the ticket's rules for them. The model
 // looks at every square, and shares no geometry with the program.
 import random
-import ./grid { Area, Heading, Point }
+import ./grid { Heading, Point }
 import ./measure { Scale }
 import ./outlines { Floor, Outline }
 import ./room { Wall }
 import ./samples
+import ./survey
 
 // All of the model's lengths are in halves of the tape's finest division, so that any gap is whole.
 pub data Taped {
@@ -121,4 +122,67 @@ pub fn Taped.origin_of(self, aligned: [Wall]) -> Point {
   (x, y, step) = (-low.x - @ticks(origin.x), -low.y - @ticks(origin.y), @ticks(@step))
   expect x % step == 0 and y % step == 0
   Point { x: x / step, y: y / step }
+}
+
+// Returns the chalk line as a room, in the model's squares, or none if it's too narrow. Its sides
+// begin with the one that the measured walls reach first, counterclockwise.
+pub fn Taped.chalk_line(self) -> List<Wall>? {
+  // Each edge of a kept square that has no kept square beyond it leads from one corner to the next.
+  kept = @kept_squares()
+  var next = Map<Point, Point>()
+  for square in kept {
+    var corner = square
+    for heading in Heading.all {
+      if not kept.has(square.moved(heading.right())) {
+        if next.has(corner) { return none }
+        next[corner] = corner.moved(heading)
+      }
+
+      corner = corner.moved(heading)
+    }
+  }
+
+  var points: List<Point> = [try next.keys().first()]
+  while next.get(points[points.size - 1]) is some(point) and point != points[0] {
+    points.push(point)
+  }
+
+  corners = outlines.corners_of(points)
+  if points.size < next.size or outlines.judge(corners) != :good { return none }
+
+  (low, floor) = (outlines.bounds_of(corners).low, @floor())
+  sides = Outline.of(corners).walls.map(side => {
+    placed = Wall { ..side, start: Point { x: side.start.x + low.x, y: side.start.y + low.y } }
+    Wall { ..placed, line_number: @stand_off(placed, floor).line_number }
+  })
+
+  way = if @outline.is_clockwise { -1 } else { 1 }
+  first = try sides.find_min_by(side => way * side.line_number)
+  sides[first..] + sides[..first]
+}
+
+pub data StandOff { gap: Int, line_number: Int }
+
+// Measures straight out from every place along a side, and for the margin past its ends.
+pub fn Taped.stand_off(self, side: Wall, floor: Floor) -> StandOff {
+  (origin, walls) = (@origin(), @walls())
+  start = Point { x: origin.x + side.start.x * @step, y: origin.y + side.start.y * @step }
+  var found = List<StandOff>()
+  for along in -@margin..side.length * @step + @margin {
+    var gap = 0
+    while floor.has(survey.square_at(Wall { ..side, start }, along, -gap - 1)) { gap += 1 }
+
+    last = survey.square_at(Wall { ..side, start }, along, -gap)
+    reached = walls.first_where(wall => {
+      at = survey.measure(wall, last)
+      wall.heading == side.heading and at.y == 0 and 0 <= at.x < wall.length
+    })
+
+    found.push(StandOff {
+      gap,
+      line_number: reached?.line_number else panic("a wall ends the floor"),
+    })
+  }
+
+  found.sorted_by(stand_off => (stand_off.gap, stand_off.line_number))[0]
 }

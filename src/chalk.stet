@@ -1,0 +1,119 @@
+// Turns a measured outline into the chalk line, which is the room that the border is laid out in.
+import ./grid { Heading, Point }
+import ./measure { Scale }
+import ./room { Leg, Room, RoomError, Walk, Wall }
+import ./squares { KeptSquares, Run }
+
+// A chalk line among its walls. Both are measured from the same point on the grid.
+pub type Site {
+  pub readonly room: Room,         // the chalk line, in steps, whose walls are its sides
+  pub readonly walls: List<Wall>,  // the measured walls, in ticks
+  pub readonly scale: Scale,
+}
+
+// The walls of a room that's given in steps are their own chalk line.
+pub fn Site.in_steps(take room: Room) -> Site {
+  step = measure.ticks_per_unit
+  walls = room.walls.map(wall => Wall {
+    ..wall,
+    start: wall.start.scaled(step),
+    length: wall.length * step,
+  })
+
+  Site { room, walls, scale: Scale { step, margin: 0 } }
+}
+
+pub fn Site.measured(outline: Str, scale: Scale) -> Site {
+  walk = Walk.parse_measured(outline, scale.step)
+  walls = squares.align_with_grid(walk.walls, scale)
+  corners = join_corners(find_corners(KeptSquares(walls, scale)))
+
+  var legs = List<Leg>()
+  for index, from in corners {
+    to = corners[(index + 1) % corners.size]
+    heading = Heading.all.first_where(way => to.distance_toward(way) > from.distance_toward(way))
+      else panic("a side has a length")
+    length = to.distance_toward(heading) - from.distance_toward(heading)
+    wall = wall_behind(from, heading, length, walls, scale)
+    legs.push(Leg { line_number: wall.line_number, heading, length })
+  }
+
+  // The layout breaks ties by the walls' order, so the sides begin where the walls do.
+  first = legs.find_min_by(leg => if walk.is_clockwise {
+    -leg.line_number
+  } else {
+    leg.line_number
+  }) else panic("a chalk line has sides")
+
+  room = Room(corners[first], legs[first..] + legs[..first], walk.is_clockwise) catch _ {
+    fail RoomError.no_chalk_line
+  }
+
+  Site { room, walls, scale }
+}
+
+// Returns the corners of the kept squares' outline, in any order. They're wherever a run starts or
+// ends in just one of two neighboring rows.
+fn find_corners(kept: KeptSquares) -> List<Point> {
+  var corners = List<Point>(), below = List<RunEnd>()
+  for y in kept.changing_rows() {
+    above = kept.in_row(y).flat_map(run => ends_of(run))
+    for ends in (below + above).sorted_by(end => end.x).chunks_by(end => end.x) {
+      if ends is [end] { corners.push(Point { x: end.x, y }) }
+
+      // These two runs only meet at a point.
+      if ends is [one, other] and one != other { fail RoomError.no_chalk_line }
+    }
+
+    below = above
+  }
+
+  corners
+}
+
+data RunEnd { x: Int, is_start: Bool }
+
+fn ends_of(run: Run) -> List<RunEnd> {
+  [RunEnd { x: run.start, is_start: true }, RunEnd { x: run.end, is_start: false }]
+}
+
+// Puts the corners in counterclockwise order. Along any grid line, one side joins the first corner
+// to the second, another joins the third to the fourth, and so on.
+fn join_corners(corners: [Point]) -> List<Point> {
+  by_row = corners.sorted_by(corner => (corner.y, corner.x))
+  (in_row, in_column) =
+    (partners(by_row), partners(corners.sorted_by(corner => (corner.x, corner.y))))
+  start = by_row.first() else fail RoomError.no_chalk_line
+
+  var joined = List<Point>(), at = start
+  while joined.is_empty() or at != start {
+    joined.push(at)
+    at = (if joined.size % 2 == 1 { in_row.get(at) } else { in_column.get(at) })
+      else panic("each corner joins two sides")
+  }
+
+  // Any that are left belong to another piece.
+  if joined.size < corners.size { fail RoomError.no_chalk_line }
+  joined
+}
+
+fn partners(corners: [Point]) -> Map<Point, Point> {
+  Map.of_pairs(List.filled_by(corners.size, index => (corners[index], corners[index ^ 1])))
+}
+
+// Returns the nearest wall that a side stands off, and the first listed of equals. A wall holds
+// back the squares that are within the margin of it, so it may be that far past the side's end.
+fn wall_behind(from: Point, heading: Heading, length: Int, walls: [Wall], scale: Scale) -> Wall {
+  start = from.scaled(scale.step)
+  first = start.distance_toward(heading) - scale.margin
+  last = start.distance_toward(heading) + length * scale.step + scale.margin
+  walls
+      .filter(
+        wall => wall.heading == heading
+          and wall.level() <= start.distance_toward(heading.left())
+          and wall.start.distance_toward(heading) < last
+          and wall.end().distance_toward(heading) > first
+      )
+      .min_by(wall => (-wall.level(), wall.line_number))
+    else panic("some wall holds each side back")
+}

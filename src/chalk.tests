@@ -1,0 +1,70 @@
+import random
+import ./samples
+import ./taped { Taped }
+
+// Gives each side's line number, heading and length in steps.
+fn summary(outline: Text, step: Int, margin: Int = 0) -> Text {
+  scale = Scale { step: step * measure.ticks_per_unit, margin: margin * measure.ticks_per_unit }
+  site = Site.measured(outline, scale) catch :no_chalk_line { return "too narrow" }
+  site.room.walls.map(side => "{side.line_number}: {side.heading.name} {side.length}").join(", ")
+}
+
+test "the chalk line is the model's, or both are too narrow" (seed: u64) {
+  var rng = random.new(seed)
+  for _ in 0..3 {
+    room = Taped.random(edit rng)
+    sides = room.chalk_line() else {
+      expect Site.measured(room.text(), room.scale()) fails RoomError.no_chalk_line
+      continue
+    }
+
+    site = Site.measured(room.text(), room.scale())
+    origin = room.origin_of(site.walls)
+    expect sides == site.room.walls.map(side => Wall {
+      ..side,
+      start: Point { x: origin.x + side.start.x, y: origin.y + side.start.y },
+    })
+
+    // The marks have one line for each wall, so no two sides may stand off the same one.
+    expect Set.of(sides.map(side => side.line_number)).size == sides.size
+  }
+}
+
+test "a room in whole steps with no margin is its own chalk line" (seed: u64) {
+  var rng = random.new(seed)
+  outline = samples.random_room(edit rng)
+  site = Site.measured(outline.text, Scale { step: measure.ticks_per_unit, margin: 0 })
+  outline.expect_read_as(site.room.walls)
+  expect site.room.walls[0].line_number == Room.parse(outline.text).walls[0].line_number
+}
+
+test "a recess is passed by unless two squares fit across it" {
+  expect summary(
+    "east 40\nsouth 30\neast 39.999\nnorth 30\neast 40.001\nnorth 60\nwest 120\nsouth 60",
+    10,
+    10,
+  ) == "1: east 10, 6: north 4, 7: west 10, 8: south 4"
+  expect summary(
+    "east 40\nsouth 30\neast 40\nnorth 30\neast 40\nnorth 60\nwest 120\nsouth 60",
+    10,
+    10,
+  ) == "1: east 4, 2: south 3, 3: east 2, 4: north 3, 5: east 4, 6: north 4, 7: west 10, 8: south 4"
+}
+
+test "a post in a corner holds back the sides that are within the margin of it" {
+  expect summary("east 96\nnorth 80\nwest 100\nsouth 76\neast 4\nsouth 4", 10, 10)
+    == "1: east 7, 2: north 6, 3: west 8, 4: south 5, 5: east 1, 6: south 1"
+}
+
+test "the chalk line may not be empty, fall apart, or narrow to a step or a point" {
+  expect summary(samples.rectangle(40, 40).text, 10, 10) != "too narrow"
+  outline = each(
+    samples.rectangle(40, 39),
+    samples.room([(0, 0), (110, 50), (60, 29), (50, 50)]),
+    samples.room([(0, 0), (110, 50), (60, 30), (50, 50)]),
+    samples.room([(0, 0), (40, 10), (50, 50), (10, 40)]),
+    samples.room([(0, 0), (40, 20), (60, 60), (20, 40)]),
+  )
+
+  expect summary(outline.text, 10, 10) == "too narrow"
+}
