@@ -1,5 +1,6 @@
 // Holds finished pictures to the rules, by measuring them without the layout's own geometry.
 import random
+import ./chalk { Site }
 import ./corners { Pieces }
 import ./drawings { Drawing }
 import ./grid { Heading, Point }
@@ -71,10 +72,11 @@ fn expect_rules(outline: Outline, drawing: Drawing, pieces: Pieces) -> List<Side
 
   sides = layout.plan(room, repeat, pieces)
   line = trace_line(sides, repeat)
-  picture = Picture.read(svg.draw(room, line))
+  site = Site.in_steps(room)
+  picture = Picture.read(svg.draw(site, line))
   findings = survey.survey(picture, outline, drawing.repeat, pieces)
   survey.expect_schedule(schedule.describe(sides, line), findings, picture)
-  survey.expect_marks(marks.describe(room, sides, repeat), findings, outline.is_clockwise, repeat)
+  survey.expect_marks(marks.describe(site, sides, repeat), findings, outline.is_clockwise, repeat)
   expect picture.line.size == line.points.size
   expect sides.map(side => side.wall) == room.walls
   for wall in outline.walls {

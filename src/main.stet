@@ -1,11 +1,13 @@
-// greek-key REPEAT ROOM [-o FILE] [--marks]
+// greek-key REPEAT ROOM [-o FILE] [--step S [--margin M]] [--marks]
 import cli
 import io
 import system
 import ./border
+import ./chalk { Site }
 import ./corners
 import ./layout
 import ./marks
+import ./measure { Measurement, Scale }
 import ./repeat { Repeat }
 import ./room { Room }
 import ./schedule
@@ -13,13 +15,19 @@ import ./svg
 
 // Runs an unbroken key border around a room, and draws it as SVG.
 data Options {
-  repeat: cli.File,  // one repeat, drawn with +, - and |
-  room: cli.File,    // the room's outline, with a wall such as "east 40" on each line
-  out: cli.File?,    // save the picture here, and don't print it
-  marks: Bool,       // print where each hook begins, in place of the picture
+  repeat: cli.File,      // one repeat, drawn with +, - and |
+  room: cli.File,        // the room's outline, with a wall such as "east 40" on each line
+  out: cli.File?,        // save the picture here, and don't print it
+  step: Measurement?,    // the side of a grid square, in the unit that the outline was measured in
+  margin: Measurement?,  // the least distance from a wall to the border's squares (default 0)
+  marks: Bool,           // print where each hook begins, in place of the picture
 }
+  where step?.ticks != 0, "--step has to be above 0",
+    margin is none or step is not none, "--margin needs --step"
 
-Options is cli.Cli { repeat as "REPEAT", room as "ROOM", out as "-o --out" }
+Options is cli.Cli {
+  repeat as "REPEAT", room as "ROOM", out as "-o --out", step as "--step S", margin as "--margin M"
+}
 
 // The ways that a run can fail. Each one holds the message for the user.
 type Failure = bad_input(Text) | unusable_file(Text) | write_failed(Text)
@@ -37,23 +45,30 @@ fn read_input(file: cli.File, out: cli.File?) -> Text {
   text.trim_prefix("\u{feff}")  // Some editors begin a file with a byte-order mark.
 }
 
+fn read_site(outline: Str, options: Options) -> Site {
+  step = options.step else return Site.in_steps(Room.parse(outline))
+  Site.measured(outline, Scale { step: step.ticks, margin: options.margin?.ticks else 0 })
+}
+
 fn run(options: Options) {
   drawing = read_input(options.repeat, options.out)
   outline = read_input(options.room, options.out)
   repeat = Repeat.parse(drawing) catch e { fail Failure.bad_input("in the repeat, {e.message()}") }
-  room = Room.parse(outline) catch e { fail Failure.bad_input("in the room, {e.message()}") }
+  site = read_site(outline, options) catch e {
+    fail Failure.bad_input("in the room, {e.message()}")
+  }
 
-  sides = layout.plan(room, repeat, corners.find_pieces(repeat))
+  sides = layout.plan(site.room, repeat, corners.find_pieces(repeat))
   line = border.trace_line(sides, repeat)
   if options.out is not none or not options.marks {
-    picture = svg.draw(room, line)
+    picture = svg.draw(site, line)
     io.save_or_print(options.out?.path(), add => add(picture)) catch e {
       fail Failure.write_failed("couldn't write the picture: {e}")
     }
   }
 
   if options.marks {
-    io.with_stdout(add => add(marks.describe(room, sides, repeat))) catch e {
+    io.with_stdout(add => add(marks.describe(site, sides, repeat))) catch e {
       fail Failure.write_failed("couldn't write the marks: {e}")
     }
   }

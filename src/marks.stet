@@ -1,20 +1,35 @@
 // Lists where each hook begins, for the painter to mark on the floor.
+import ./chalk { Site }
 import ./layout { Side }
+import ./measure
 import ./repeat { Repeat }
-import ./room { Room }
+import ./room { Wall }
 import ./spacing { Row }
 
-pub fn describe(room: Room, sides: [Side], repeat: Repeat) -> Text {
+pub fn describe(site: Site, sides: [Side], repeat: Repeat) -> Text {
   var listing = ""
-  for side in sides.sorted_by(side => side.wall.line_number) {
-    wall = side.wall
-    heading = if room.is_clockwise { wall.heading.opposite() } else { wall.heading }
-    places = steps_to_hooks(side, repeat.width, room.is_clockwise).map(steps => "{steps}")
-    hooks = if places.is_empty() { "no hooks" } else { "hooks at {places.join(" ")}" }
-    listing.add("line {wall.line_number}: {heading.name} {wall.length}, gap 0, {hooks}\n")
+  for wall in site.walls.sorted_by(wall => wall.line_number) {
+    marks = match sides.filter(side => side.wall.line_number == wall.line_number) {
+      [] => "no side"
+      [side] => describe_side(side, wall, site, repeat)
+      else => panic("whatever splits a wall's side in two splits the chalk line too")
+    }
+
+    listing.add("line {wall.line_number}: {marks}\n")
   }
 
   listing
+}
+
+fn describe_side(side: Side, measured: Wall, site: Site, repeat: Repeat) -> Text {
+  (step, is_clockwise) = (site.scale.step, site.room.is_clockwise)
+  heading = if is_clockwise { side.wall.heading.opposite() } else { side.wall.heading }
+  length = measure.describe(side.wall.length * step)
+  gap = measure.describe(side.wall.level() * step - measured.level())
+  places =
+    steps_to_hooks(side, repeat.width, is_clockwise).map(steps => measure.describe(steps * step))
+  hooks = if places.is_empty() { "no hooks" } else { "hooks at {places.join(" ")}" }
+  "{heading.name} {length}, gap {gap}, {hooks}"
 }
 
 // Measures from the end that the walk reaches first, to the near edge of each hook's nearest

@@ -34,6 +34,21 @@ fn are_digits(text: Str) -> Bool {
 
 pub fn describe(ticks: Int) -> Text { Length.units(ticks).text().without_trailing_zeros() }
 
+// A length that's given on the command line.
+pub data Measurement { ticks: Ticks }
+
+Measurement is Shown {
+  fn text(self) -> Text { describe(@ticks) }
+}
+
+pub Measurement is FromText {
+  misfit = "must be a number such as 12 or 0.125, with three decimals at most, up to 10^14"
+
+  fn read(text: Str) -> Measurement? {
+    Measurement { ticks: parse(text) catch _ { return none } }
+  }
+}
+
 test "a number is read exactly" {
   expect ["0", "12", "007.5", "0.001", "283.125", "100000000000000"].map(number => parse(number))
     == [0, 120_000, 75_000, 10, 2_831_250, max_ticks]

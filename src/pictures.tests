@@ -6,10 +6,13 @@ import ./outlines { Floor, Outline }
 // passes through, in order.
 pub data Picture { floor: List<Point>, line: List<Point> }
 
+// Where the two paths' corners are shown, in thousandths of a step. North is up.
+pub data Paths { floor: List<Point>, border: List<Point> }
+
 data Tag { name: Text, attributes: Map<Text, Text> }
 
 // It takes a Text, since `stet test` would damage a Str to look for panics in this reader.
-pub fn Picture.read(svg: Text) -> Picture {
+pub fn Paths.read(svg: Text) -> Paths {
   // With no groups or styles, a path's own attributes say where it is. Later ones are on top.
   tags = svg.split('<')
     .filter(text => not text.is_empty() and text[0] != '/')
@@ -24,15 +27,25 @@ pub fn Picture.read(svg: Text) -> Picture {
   expect 0 < number(border.get("stroke-width")) < 1
   expect floor.get("stroke") == floor.get("fill") and walls.corners() == floor.corners()
 
-  [x, y, width, height] = half_steps(root.get("viewBox")) else panic("it isn't a box")
+  [x, y, width, height] = thousandths(root.get("viewBox")) else panic("it isn't a box")
   view = Area.between(Point { x, y: -y }, Point { x: x + width, y: -y - height })
   expect floor.corners().all(corner => view.has(corner))
 
-  origin = outlines.bounds_of(floor.corners()).low
-  first_middle = Point { x: origin.x + 1, y: origin.y + 1 }
+  Paths { floor: floor.corners(), border: border.corners() }
+}
+
+// Takes the southwest corner of the square that's to be called (0, 0).
+pub fn Paths.line_from(self, origin: Point) -> List<Point> {
+  first_middle = Point { x: origin.x + 500, y: origin.y + 500 }
+  outlines.walk_around(@border.map(corner => whole_steps(first_middle, corner)))
+}
+
+pub fn Picture.read(svg: Text) -> Picture {
+  paths = Paths.read(svg)
+  origin = outlines.bounds_of(paths.floor).low
   Picture {
-    floor: floor.corners().map(corner => whole_steps(origin, corner)),
-    line: outlines.walk_around(border.corners().map(corner => whole_steps(first_middle, corner))),
+    floor: paths.floor.map(corner => whole_steps(origin, corner)),
+    line: paths.line_from(origin),
   }
 }
 
@@ -49,11 +62,11 @@ fn Tag.read(text: Str) -> Tag {
 
 fn Tag.get(self, key: Str) -> Str { @attributes.get(key) else panic("{@name} has no {key}") }
 
-// Returns where a closed path's corners are shown, in half steps.
+// Returns where a closed path's corners are shown, in thousandths of a step.
 fn Tag.corners(self) -> List<Point> {
   transform = @attributes.get("transform") else "translate(0 0)"
-  [dx, dy] = half_steps(between(transform, "translate(", ")")) else panic("it isn't a shift")
-  half_steps(between(@get("d"), "M", "Z"))
+  [dx, dy] = thousandths(between(transform, "translate(", ")")) else panic("it isn't a shift")
+  thousandths(between(@get("d"), "M", "Z"))
     .chunks(2)
     .map(pair => Point { x: pair[0] + dx, y: -(pair[1] + dy) })
 }
@@ -64,18 +77,18 @@ fn between(text: Str, prefix: Str, suffix: Str) -> Str {
 
 fn number(text: Str) -> F64 { text.to_float() else panic("{text} isn't a number") }
 
-fn half_steps(numbers: Str) -> List<Int> {
+fn thousandths(numbers: Str) -> List<Int> {
   numbers.replace(",", " ").words().map(word => {
-    halves = (2 * number(word)).to_int() else panic("{word} is too large")
-    expect F64(halves) == 2 * number(word)
-    halves
+    count = (1000 * number(word)).round().to_int() else panic("{word} is too large")
+    expect F64(count) / 1000 == number(word)
+    count
   })
 }
 
 fn whole_steps(from: Point, to: Point) -> Point {
   (x, y) = (to.x - from.x, to.y - from.y)
-  expect x % 2 == 0 and y % 2 == 0
-  Point { x: x / 2, y: y / 2 }
+  expect x % 1000 == 0 and y % 1000 == 0
+  Point { x: x / 1000, y: y / 1000 }
 }
 
 // The floor is the outline's, and the line is closed, stays on it and never touches itself.

@@ -1,22 +1,34 @@
 // Draws a room and its border as seen from above, with north at the top. One unit is one grid step.
 import markup
+import ./chalk { Site }
 import ./grid { Area, Point }
 import ./line { ClosedLine }
-import ./room { Room }
+import ./measure { Step }
 
 const margin = 3  // This is in grid steps, and leaves space for the walls.
 const pixels_per_step = 10
 
-pub fn draw(room: Room, line: ClosedLine) -> Text {
-  corners = room.walls.map(wall => wall.start)
+type Steps = Decimal(3)
+
+pub fn draw(site: Site, line: ClosedLine) -> Text {
+  (corners, step) = (site.walls.map(wall => wall.start), site.scale.step)
   var bounds = Area.between(corners[0], corners[0])
   for corner in corners { bounds = bounds.including(corner) }
 
-  width = bounds.high.x - bounds.low.x + 2 * margin
-  height = bounds.high.y - bounds.low.y + 2 * margin
-  top_left = Point { x: bounds.low.x - margin, y: bounds.high.y + margin }
-  floor = closed_path(corners, top_left)
-  border = closed_path(line.turns(), top_left)
+  // The picture's edges are on the grid, so only the walls need fractions.
+  top_left = Point {
+    x: bounds.low.x.floor_div(step) - margin,
+    y: bounds.high.y.ceil_div(step) + margin,
+  }
+
+  width = bounds.high.x.ceil_div(step) + margin - top_left.x
+  height = top_left.y - (bounds.low.y.floor_div(step) - margin)
+  floor = closed_path(corners, top_left.scaled(step), ticks => in_steps(ticks, step))
+  border = closed_path(line.turns(), top_left, steps => "{steps}")
+
+  // A stroke around the floor would hide a thin partition, and shift walls that are off the grid.
+  is_on_grid = corners.all(corner => corner.x % step == 0 and corner.y % step == 0)
+  floor_stroke = if is_on_grid { "0.5" } else { "0" }
 
   // The floor is painted over the inner half of the walls' stroke. The border is shifted from the
   // southwest corners of its squares to their middles.
@@ -25,7 +37,7 @@ pub fn draw(room: Room, line: ClosedLine) -> Text {
     <title>Greek key border</title>
     <rect width="{width}" height="{height}" fill="#fbf8f1"/>
     <path id="walls" d="{floor}" fill="none" stroke="#b5562f" stroke-width="2.4"/>
-    <path id="floor" d="{floor}" fill="#f0dfbd" stroke="#f0dfbd" stroke-width="0.5"/>
+    <path id="floor" d="{floor}" fill="#f0dfbd" stroke="#f0dfbd" stroke-width="{floor_stroke}"/>
     <path id="border" d="{border}" transform="translate(0.5 -0.5)" fill="none" stroke="#26201d" stroke-width="0.5"/>
     </svg>
 
@@ -33,7 +45,12 @@ pub fn draw(room: Room, line: ClosedLine) -> Text {
   picture.text()
 }
 
-fn closed_path(corners: [Point], top_left: Point) -> Text {
-  pairs = corners.map(corner => "{corner.x - top_left.x},{top_left.y - corner.y}")
+fn closed_path(corners: [Point], top_left: Point, number: fn(Int) -> Text) -> Text {
+  pairs = corners.map(corner => "{number(corner.x - top_left.x)},{number(top_left.y - corner.y)}")
   "M{pairs.join(" ")}Z"
+}
+
+fn in_steps(ticks: Int, step: Step) -> Text {
+  steps = Steps.from_ratio(ticks, step, :half_even) else panic("no room is that many steps across")
+  steps.text().without_trailing_zeros()
 }

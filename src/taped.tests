@@ -4,9 +4,11 @@ import random
 import ./grid { Heading, Point }
 import ./measure { Scale }
 import ./outlines { Floor, Outline }
+import ./pictures { Paths, Picture }
+import ./repeat { Repeat }
 import ./room { Wall }
 import ./samples
-import ./survey
+import ./survey { Finding }
 
 // All of the model's lengths are in halves of the tape's finest division, so that any gap is whole.
 pub data Taped {
@@ -185,4 +187,62 @@ pub fn Taped.stand_off(self, side: Wall, floor: Floor) -> StandOff {
   }
 
   found.sorted_by(stand_off => (stand_off.gap, stand_off.line_number))[0]
+}
+
+// Holds a picture's walls to the measured ones, and its border to the margin. Returns the border in
+// the model's squares, with the chalk line for its floor.
+pub fn Taped.read_picture(self, svg: Text, sides: [Wall]) -> Picture {
+  (paths, origin, floor) = (Paths.read(svg), @origin(), @floor())
+
+  // The room's bounds start less than a step from the model's origin, which is on the border's
+  // grid.
+  (low, middle) = (outlines.bounds_of(paths.floor).low, paths.border[0])
+  shown_origin = Point {
+    x: low.x + (middle.x - 500 - low.x).floor_mod(1000),
+    y: low.y + (middle.y - 500 - low.y).floor_mod(1000),
+  }
+
+  corners = @walls().map(wall => wall.start)
+  first = corners.find_min_by(at => (at.y, at.x)) else panic("it has corners")
+  first_shown = paths.floor.find_min_by(at => (at.y, at.x)) else panic("it has corners")
+  expect paths.floor.size == corners.size
+  for index in 0..corners.size {
+    measured = corners[(first + index) % corners.size]
+    shown = paths.floor[(first_shown + index) % corners.size]
+    expect 2 * ((shown.x - shown_origin.x) * @step - 1000 * (measured.x - origin.x)).abs() <= @step
+    expect 2 * ((shown.y - shown_origin.y) * @step - 1000 * (measured.y - origin.y)).abs() <= @step
+  }
+
+  line = paths.line_from(shown_origin)
+  for square in line {
+    grown = Point {
+      x: origin.x + square.x * @step - @margin,
+      y: origin.y + square.y * @step - @margin,
+    }
+
+    expect is_all_floor(floor, grown, @step + 2 * @margin)
+  }
+
+  Picture { floor: sides.map(side => side.start), line }
+}
+
+// Returns the marks for what was found in a picture.
+pub fn Taped.marks(self, findings: [Finding], repeat: Repeat) -> Text {
+  (floor, is_clockwise) = (@floor(), @outline.is_clockwise)
+  var marks = ""
+  for number in @outline.walls.map(wall => wall.line_number).sorted() {
+    finding = findings.first_where(finding => finding.wall.line_number == number) else {
+      marks.add("line {number}: no side\n")
+      continue
+    }
+
+    side = finding.wall
+    walked = if is_clockwise { side.heading.opposite() } else { side.heading }
+    (length, gap) = (@number(side.length * @step), @number(@stand_off(side, floor).gap))
+    places = finding.steps_to_hooks(is_clockwise, repeat).map(steps => @number(steps * @step))
+    hooks = if places.is_empty() { "no hooks" } else { "hooks at {places.join(" ")}" }
+    marks.add("line {number}: {walked.name} {length}, gap {gap}, {hooks}\n")
+  }
+
+  marks
 }
