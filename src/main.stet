@@ -4,6 +4,7 @@ import io
 import system
 import ./border
 import ./chalk { Site }
+import ./clearance
 import ./corners
 import ./layout
 import ./marks
@@ -60,6 +61,10 @@ fn run(options: Options) {
 
   sides = layout.plan(site.room, repeat, corners.find_pieces(repeat))
   line = border.trace_line(sides, repeat)
+  if options.step is not none and not clearance.keeps_margin(line.points, site.walls, site.scale) {
+    panic("the border is too near a wall")
+  }
+
   if options.out is not none or not options.marks {
     picture = svg.draw(site, line)
     io.save_or_print(options.out?.path(), add => add(picture)) catch e {
