@@ -2,6 +2,7 @@
 """Runs large inputs through the built program, $PROGRAM, and checks the line in each picture."""
 import bisect
 import collections
+import math
 import os
 import re
 import subprocess
@@ -51,13 +52,21 @@ def gallery(alcoves):
     return bay * alcoves + f"east 20\nnorth 40\nwest {43 * alcoves + 20}\nsouth 40\n"
 
 
+def uneven_gallery(alcoves):
+    """In millimeters. No two alcoves are equally deep, and a crack follows each one."""
+    crack = "east 500\nsouth 300\neast 3.5\nnorth 300\n"
+    bays = (f"east 1050.25\nsouth {900 + 7 * i}\neast 1300\nnorth {900 + 7 * i}\n" for i in range(alcoves))
+    width = 2853.75 * alcoves + 1000
+    return crack.join(bays) + crack + f"east 1000\nnorth 2400\nwest {width}\nsouth 2400\n"
+
+
 def shown_corners(picture, name):
     """Returns where a closed path's corners are shown, once it has been shifted."""
     path = picture.find(f"*[@id='{name}']")
     shift = re.fullmatch(r"translate\((\S+) (\S+)\)", path.get("transform", "translate(0 0)"))
     dx, dy = map(float, shift.groups())
-    pairs = re.fullmatch(r"M([-\d, ]+)Z", path.get("d")).group(1).split()
-    return [(int(x) + dx, int(y) + dy) for x, y in (pair.split(",") for pair in pairs)]
+    pairs = re.fullmatch(r"M([-\d., ]+)Z", path.get("d")).group(1).split()
+    return [(float(x) + dx, float(y) + dy) for x, y in (pair.split(",") for pair in pairs)]
 
 
 def square_of(x, y):
@@ -66,22 +75,22 @@ def square_of(x, y):
 
 
 def check_on_floor(squares, floor):
-    """A square is on the floor if there's an odd number of walls to its left."""
+    """A square's middle is on the floor if there's an odd number of walls to its left."""
     walls_in_row = collections.defaultdict(list)
     for (x, y), (_, next_y) in sorted(zip(floor, floor[1:] + floor[:1])):
-        for row in range(int(min(y, next_y)), int(max(y, next_y))):
+        for row in range(math.ceil(min(y, next_y) - 0.5), math.ceil(max(y, next_y) - 0.5)):
             walls_in_row[row].append(x)
     for x, y in squares:
         assert bisect.bisect(walls_in_row[y], x + 0.5) % 2 == 1, "the line leaves the floor"
 
 
-def check(name, repeat, room, corners):
+def check(name, repeat, room, corners, options=()):
     for path, text in [("repeat", repeat), ("room", room)]:
         with open(path, "w") as file:
             file.write(text)
 
     started = time.monotonic()
-    command = [os.environ["PROGRAM"], "repeat", "room"]
+    command = [os.environ["PROGRAM"], "repeat", "room", *options]
     result = subprocess.run(command, capture_output=True, text=True, check=True)
     print(f"{name}: {time.monotonic() - started:.1f} s")
 
@@ -92,8 +101,17 @@ def check(name, repeat, room, corners):
     check_on_floor(points, shown_corners(picture, "floor"))
     assert f"at {corners} of {corners} corners, in one line of {len(points)} steps" in result.stderr
 
+    marks = subprocess.run(command + ["--marks"], capture_output=True, text=True, check=True).stdout
+    hooks = sum(len(line.partition("hooks at")[2].split()) for line in marks.splitlines())
+    assert len(marks.splitlines()) == len(room.splitlines())
+    assert f"\n{hooks:,} repeats," in result.stderr, "the marks miss a hook"
+
 
 check("long walls", spiral(4), rectangle(50_000, 30_001), corners=4)
 check("many walls", spiral(4), gallery(1000), corners=4004)
 check("a large repeat", spiral(30), rectangle(200, 170), corners=4)
 check("a large, sparse repeat", battlement(40, 41), rectangle(200, 170), corners=4)
+
+tape = ["--step", "50", "--margin", "100.5"]
+check("a million steps round", spiral(4), rectangle(12_500_000.125, 12_499_999.875), 4, tape)
+check("many measured walls", spiral(4), uneven_gallery(500), 2004, tape)
