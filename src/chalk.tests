@@ -1,4 +1,5 @@
 import random
+import ./outlines { Outline }
 import ./samples
 import ./taped { Taped }
 
@@ -27,6 +28,25 @@ test "the chalk line is the model's, or both are too narrow" (seed: u64) {
 
     // The marks have one line for each wall, so no two sides may stand off the same one.
     expect Set.of(sides.map(side => side.line_number)).size == sides.size
+  }
+}
+
+// The model is too slow for margins of many steps.
+test "with any margin, the sides take different numbers, in the walls' order" (seed: u64) {
+  var rng = random.new(seed), corners = samples.random_corners(edit rng)
+  for _ in 0..30 {
+    changed = samples.with_wall_pushed(corners, edit rng, deepest: rng.between(1, 4))
+    if outlines.judge(changed) != :walls_meet and outlines.is_counterclockwise(changed) {
+      corners = changed
+    }
+  }
+
+  outline = Outline.walked(corners, edit rng)
+  for _ in 0..30 {
+    scale = Scale { step: 2500 * rng.between(1, 24), margin: 2500 * rng.between(0, 32) }
+    site = Site.measured(outline.text, scale) catch :no_chalk_line { continue }
+    numbers = site.room.walls.map(side => side.line_number)
+    expect numbers == site.walls.map(wall => wall.line_number).filter(number => numbers.has(number))
   }
 }
 
