@@ -59,3 +59,4 @@ sides are the walls.
   than 1,000,000 steps round.
 - With `--marks`, the schedule still goes to standard error. If the picture can't be saved, no marks are
   printed.
+- The picture paints the floor a quarter of a step over the walls, but only if they're all on grid lines.

@@ -9,7 +9,8 @@ spreads the leftover length among the connectors.
 
 Without `-o`, it prints the picture. Either way, it lists each wall's repeats and connectors on
 standard error, by the wall's line in the outline. It exits with 1 for a mistake in the repeat or the
-room, 2 for a wrong option or a file that it can't use, and 3 if it can't write the picture.
+room, 2 for a wrong option or a file that it can't use, and 3 if it can't write the picture or the
+marks.
 
 ## The repeat
 Draw one line with `+`, `-` and `|`, from the left edge to the same row on the right edge. Grid points
@@ -39,9 +40,38 @@ paint on a 5 cm grid, a wall of 3 m is 60 steps. In both files, `#` starts a com
     west 40
     south 45
 
+## Measuring with a tape
+With `--step S`, the outline's lengths are in any unit you like, and S is the side of a grid square in
+that unit. `--margin M` keeps the border's squares at least that far from every wall. These numbers may
+have three decimals, as in `0.125`, and are worked with exactly. An outline that's more than 1,000,000
+steps round is refused as too long, since its units are probably mixed.
+
+One grid covers the room, with equal gaps at the longest walls that face opposite ways. The *chalk line*
+goes around the squares that keep the margin, and passes by any recess that two of them don't fit across.
+If it would fall apart or narrow to one step, the room is refused as too narrow. The border follows the
+chalk line's *sides*, and each takes the line number of the wall that it stands off. The schedule lists
+the sides, in steps. The picture shows the measured walls, and its unit is still one step.
+
+## The marks
+`--marks` prints where each hook begins, in place of the picture, which `-o` still saves.
+
+    tmp/main examples/spiral.key examples/study.room --step 40 --margin 100 --marks
+
+    line 1: east 2200, gap 115, hooks at 200 400 600 800 1000 1200 1400 1600 1800
+    line 2: no side
+    ...
+
+Each wall's line gives its side's heading as you walked it, its length, and its distance from the wall.
+Measure along the side, from the end that you reached first, to the near edge of the hook's nearest
+square. Corner pieces aren't listed. Without `--step`, the walls are the sides, and all is in steps.
+
 ## How sure it is
 **Checked on every run:** the border is one closed line that never touches itself. The check is proved
 to accept just such lines, and nothing is drawn without it. That the layout always passes is tested.
+
+**Checked on every run with `--step`:** no square of the border is nearer to a measured wall than the
+margin. That check is proved exact too. Reading the walls and moving them onto the grid are only tested,
+and so is that every border passes.
 
 **Proved,** of the plan for each wall, for any room and repeat:
 - Each row is filled exactly by whole hooks and their connectors. A wall's rows lie between its
@@ -63,19 +93,29 @@ Making that list, and putting every wall's rows in the plan, are only tested.
 **Proved,** of the line: the turns that the picture is drawn through leave out only points that lie
 midway on a straight stroke. Writing them as SVG is only tested.
 
+**Proved,** of the grid: given the two walls that place it, both get the same gap, which is the smallest
+that's at least the margin. Choosing those walls is only tested.
+
+**Proved,** of the marks: a row of the plan gives one place for each of its hooks, just past the hooks and
+connectors before it. Measuring from the other end, the units, and that the picture agrees are only tested.
+
 The proofs are about runs that finish. That every run does is only tested.
 
 **Only tested:** reading the two files, which corners get pieces, the pieces' paths, that the line
-follows the plan and stays on the floor, the SVG and the schedule.
+follows the plan and stays on the floor, the chalk line and its numbers, the SVG and the
+schedule.
 - Random repeats and rooms are made without the program's readers, which have to accept each good
   one and read it as it was meant. So it is with every line on a grid of 4 by 4 points, and every
   room within 4 by 4 squares. The bad ones among those have to be refused.
 - Each picture is read back, with its transform, and its line is measured against its own floor and
   the outline. src/survey.tests then works out square by square which corner pieces and hooks had
-  room, and holds both the line and the schedule to that. It does so in tight rooms too.
+  room, and holds the line, the schedule and the marks to that. It does so in tight rooms too.
+- src/taped.tests works out the grid and the chalk line of random measured rooms, square by square,
+  with margins of up to two steps. The picture, the schedule and the marks are held to that.
 - The random repeats are at most 6 steps wide and 4 high. For larger repeats, and for thousands of
   walls, test/large.py checks only that the line is closed, apart and on the floor, and that the
-  schedule has its length and a piece at every corner.
+  schedule has its length and a piece at every corner, and as many repeats as the marks. It also tries
+  a measured room that's a million steps round.
 
 The corner search keeps only its most promising paths, so it may miss the closest likeness. How its
 pieces look is tested on one repeat. It takes under a second for a repeat that's up to 20 steps high,
