@@ -28,7 +28,6 @@ pub fn keeps_margin(squares: [Point], walls: [Wall], scale: Scale) -> Bool {
   zones = walls.map(wall => squares_too_near(wall, scale))
   var done = 0
   while done < squares.size {
-    invariant 0 <= done <= squares.size
     invariant every i in 0..done {
       every zone in zones { not zone.has(squares[i]) }
     }

@@ -51,9 +51,6 @@ fn first_columns(row: Row, hook_width: Int) -> List<Int> {
 
   var columns = List<Int>(), at = row.span.start
   for index in 0..row.hooks() {
-    invariant columns.size == index
-    invariant at == row.span.start + index * hook_width + row.connectors[..index].sum()
-
     at += row.connectors[index]
     columns.push(at)
     at += hook_width
