@@ -57,8 +57,8 @@ the sides, in steps. The picture shows the measured walls, and its unit is still
 
     tmp/main examples/spiral.key examples/study.room --step 40 --margin 100 --marks
 
-    line 1: east 2200, gap 115, hooks at 200 400 600 800 1000 1200 1400 1600 1800
-    line 2: no side
+    line 2: east 2200, gap 115, hooks at 200 400 600 800 1000 1200 1400 1600 1800
+    line 3: no side
     ...
 
 Each wall's line gives its side's heading as you walked it, its length, and its distance from the wall.
@@ -94,7 +94,7 @@ Making that list, and putting every wall's rows in the plan, are only tested.
 midway on a straight stroke. Writing them as SVG is only tested.
 
 **Proved,** of the grid: given the two walls that place it, both get the same gap, which is the smallest
-that's at least the margin. Choosing those walls is only tested.
+that's at least the margin. Choosing those walls, and that they have only three decimals, are only tested.
 
 **Proved,** of the marks: a row of the plan gives one place for each of its hooks, just past the hooks and
 connectors before it. Measuring from the other end, the units, and that the picture agrees are only tested.
