@@ -1,24 +1,25 @@
 # Notes
 
 ## Open questions about the spec
-- **Does a side stand off a wall that's just past its end?** Here it does, if the wall faces the same
-  way and comes within the margin of that end, since such a wall can hold the side back. So a shallow
-  post in a corner, if it's the nearest, gives its number to the side that runs along the main wall.
-- **How large may a measurement be?** The ticket gives no limit, but exact arithmetic needs one. A step
-  or a margin above 10^14 is a bad option, and an outline that's more than that round is "too long".
+- **What if a skipped pilaster stands in the border's way?** Running straight past it would break rule 5
+  or 7, which the ticket doesn't lift. So it's "can't skip" if a square of the border would be on the
+  pilaster, or nearer to it than the margin. Without `--step`, that's nearly every pilaster.
+- **May two doorways that meet in a corner both be skipped?** If a return of each is the wall beyond the
+  other, their two straight walls would cross. Here both are "can't skip", though either alone is fine.
 
 ## Rules that must always hold
 1. The border is one closed line, and it never touches itself.
 2. No hook is chopped off: each wall holds a whole number of repeats, just as I drew them.
 3. The connectors on a wall differ by at most one grid step.
 4. A wall that's too short for a hook gets a plain run, and one with room gets all the hooks that fit.
-5. The border stays on the floor, and goes along every wall, into every alcove.
+5. The border stays on the floor, and goes along every wall, into every alcove that isn't skipped.
 6. A corner piece carries the line on from one wall's repeats to the next wall's.
 7. No square of the border is nearer to any measured wall than the margin.
 8. The marks are true: each hook of a wall's repeats is listed once, just where the picture has it.
 
 With `--step`, the chalk line is the room in rules 1 to 6 and in the rules of the layout below, and its
-sides are the walls.
+sides are the walls. A skipped wall, its two returns and the two walls beyond them count as one straight
+wall, but the floor in rule 5 and the walls in rule 7 are still the ones that were measured.
 
 ## Other rules
 - The line runs through the middles of the floor's grid squares, and the repeat's bottom row is in the
@@ -53,10 +54,19 @@ sides are the walls.
 - A square is usable if, grown by the margin on all four sides, it lies within the room. It may touch a
   wall. The chalk line goes around the usable squares that are in a 2 by 2 block of usable squares.
 - Parts of the chalk line that meet only at a corner, or share only one square, are "too narrow".
+- A side stands off a wall that faces the same way, even one that's past its end by less than the margin.
+  So a shallow post in a corner may give its number to the side that runs along the main wall.
 - A side takes the number of the nearest wall that it stands off, or the first listed of those. Between
   equally long sides, those numbers say which is listed first.
 - A measured outline that doesn't close, or runs into itself, is reported as that, even if it's also more
   than 1,000,000 steps round.
+- A step or a margin above 10^14 is a bad option, and an outline that's more than that round is "too long".
+- "Too long" goes by the outline as measured, and is reported before "can't skip". Whether a room is too
+  narrow goes by its straight walls, and is reported only if no skip is known to be at fault.
+- A skip can't be carried out if the straight wall would touch or cross another wall on its way past.
+- A skipped wall that was measured in parts is known by its first line, whichever part says `skip`.
+- To find the lowest skip that can't be carried out, the others are judged with the walls of any that are
+  the wrong shape, or that would run into a wall, left as they were measured.
 - With `--marks`, the schedule still goes to standard error. If the picture can't be saved, no marks are
   printed.
 - The picture paints the floor a quarter of a step over the walls, but only if they're all on grid lines.
