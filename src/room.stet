@@ -1,4 +1,5 @@
 // Reads a room's outline, which lists the walls in order, one on each line, as in "east 40".
+// A line may end with "skip".
 import ./grid { Area, Heading, Point, find_overlap }
 import ./measure { Step }
 
@@ -16,6 +17,7 @@ pub data Wall {
   length: Int,
   first_corner: Corner,
   last_corner: Corner,
+  is_skipped: Bool = false,
 }
 
 // An outline that closes. Its walls go counterclockwise, and only touch at their corners.
@@ -75,7 +77,7 @@ fn describe_miss(offset: Point, describe_length: fn(Int) -> Text) -> Text {
 }
 
 // One line of the outline.
-pub data Leg { line_number: Int, heading: Heading, length: Int }
+pub data Leg { line_number: Int, heading: Heading, length: Int, is_skipped: Bool = false }
 
 pub fn Room.parse(outline: Str) -> Room {
   legs = parse_legs(outline, parse_leg_in_steps)
@@ -159,22 +161,28 @@ fn parse_legs(outline: Str, parse_leg: fn(Str, Int) -> Leg fails RoomError) -> L
   legs
 }
 
-fn heading_and_number(text: Str) -> (Heading, Str)? {
-  [direction, number] = text.words().list() else return none
-  (try Heading.from_name(direction.lower_ascii()), number)
+// Returns a line's heading, its number, and whether it says to skip the wall.
+fn split_leg(text: Str) -> (Heading, Str, Bool)? {
+  (direction, number, is_skipped) = match text.words().list() {
+    [first, second] => (first, second, false)
+    [first, second, third] if third.lower_ascii() == "skip" => (first, second, true)
+    else => return none
+  }
+
+  (try Heading.from_name(direction.lower_ascii()), number, is_skipped)
 }
 
 fn parse_leg_in_steps(text: Str, line_number: Int) -> Leg {
-  (heading, number) = heading_and_number(text) else fail RoomError.bad_wall(line_number)
+  (heading, number, is_skipped) = split_leg(text) else fail RoomError.bad_wall(line_number)
   length = number.parse_digits(10) else fail RoomError.bad_wall(line_number)
 
   // With 32-bit lengths, no position in the room can overflow.
   if not 1 <= length <= i32.max_value() { fail RoomError.bad_wall(line_number) }
-  Leg { line_number, heading, length }
+  Leg { line_number, heading, length, is_skipped }
 }
 
 fn parse_measured_leg(text: Str, line_number: Int) -> Leg {
-  (heading, number) = heading_and_number(text) else fail RoomError.bad_measured_wall(line_number)
+  (heading, number, is_skipped) = split_leg(text) else fail RoomError.bad_measured_wall(line_number)
   length = measure.parse(number) catch problem {
     match problem {
       :malformed => fail RoomError.bad_measured_wall(line_number)
@@ -183,7 +191,7 @@ fn parse_measured_leg(text: Str, line_number: Int) -> Leg {
   }
 
   if length == 0 { fail RoomError.bad_measured_wall(line_number) }
-  Leg { line_number, heading, length }
+  Leg { line_number, heading, length, is_skipped }
 }
 
 // A wall may be measured in parts, and the outline may start in the middle of one.
@@ -191,7 +199,7 @@ fn join_straight_legs(legs: [Leg]) -> List<Leg> {
   var joined = List<Leg>()
   for leg in legs {
     if joined.last()?.heading == leg.heading {
-      joined[joined.size - 1].length += leg.length
+      joined[joined.size - 1].add_part(leg)
     } else {
       joined.push(leg)
     }
@@ -199,10 +207,15 @@ fn join_straight_legs(legs: [Leg]) -> List<Leg> {
 
   if joined.size > 1 and joined[0].heading == joined[joined.size - 1].heading {
     last = joined.remove(joined.size - 1)
-    joined[0].length += last.length
+    joined[0].add_part(last)
   }
 
   joined
+}
+
+fn Leg.add_part(edit self, part: Leg) {
+  @length += part.length
+  if part.is_skipped { @is_skipped = true }
 }
 
 fn turns_clockwise(legs: [Leg]) -> Bool {
@@ -228,6 +241,7 @@ fn build_walls(first_start: Point, legs: [Leg]) -> List<Wall> {
       length: leg.length,
       first_corner: corner_between(legs[(index - 1).floor_mod(legs.size)], leg),
       last_corner: corner_between(leg, legs[(index + 1) % legs.size]),
+      is_skipped: leg.is_skipped,
     })
 
     start = start.moved(leg.heading, leg.length)

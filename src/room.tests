@@ -135,3 +135,18 @@ test "lengths that are too large to add up are refused" {
   expect measured_refusal("east {length}\n".repeat(20), "100000000000000")
     == "the outline is too long, at more than 100000000000000 round"
 }
+
+test "skip on any part of a wall marks all of it, in either case" {
+  (part, word) = (each(0, 1, 5), each("skip", "SKIP", "Skip# the door"))
+  var lines: List<Text> = ["east 1", "east 2", "north 3 # skip", "west 6", "south 3", "east 3"]
+  lines[part].add(" {word}")
+  walls = Walk.parse_measured(lines.join("\n"), 10_000).walls
+  expect walls.map(wall => (wall.line_number, wall.is_skipped))
+    == [(1, true), (3, false), (4, false), (5, false)]
+}
+
+test "any other word after a length is a mistake" {
+  line = each("east 3 door", "east 3 skips", "east 3 skip skip", "east 3skip", "east skip", "skip")
+  expect Room.parse("north 1\n{line}") fails RoomError.bad_wall(2)
+  expect Walk.parse_measured("north 1\n{line}", 10) fails RoomError.bad_measured_wall(2)
+}
