@@ -25,31 +25,53 @@ spec fn is_clear(squares: [Point], walls: [Wall], scale: Scale) -> Bool {
 pub fn keeps_margin(squares: [Point], walls: [Wall], scale: Scale) -> Bool {
   claim result == is_clear(squares, walls, scale)
 
-  zones = walls.map(wall => squares_too_near(wall, scale))
-  var done = 0
+  find_too_near(squares, walls.map(wall => wall.area()), scale) is none
+}
+
+// Some of a solid block reaches inside the square, once that's grown by the margin.
+spec fn crowds(block: Area, square: Point, scale: Scale) -> Bool {
+  square.x * scale.step - scale.margin < block.high.x
+    and block.low.x < (square.x + 1) * scale.step + scale.margin
+    and square.y * scale.step - scale.margin < block.high.y
+    and block.low.y < (square.y + 1) * scale.step + scale.margin
+}
+
+// Takes blocks in ticks. Returns the position of the first that any square is on, or too near.
+pub fn find_too_near(squares: [Point], blocks: [Area], scale: Scale) -> Int? {
+  claim if result is some(index) {
+    0 <= index < blocks.size and any square in squares { crowds(blocks[index], square, scale) }
+  }
+
+  claim every index in 0..(result else blocks.size) {
+    every square in squares { not crowds(blocks[index], square, scale) }
+  }
+
+  zones = blocks.map(block => squares_too_near(block, scale))
+  var clear = zones.size, done = 0
   while done < squares.size {
+    invariant 0 <= clear <= zones.size
+    invariant clear == zones.size or any square in squares { zones[clear].has(square) }
     invariant every i in 0..done {
-      every zone in zones { not zone.has(squares[i]) }
+      every index in 0..clear { not zones[index].has(squares[i]) }
     }
 
     end = min(done + batch_size, squares.size)
-    if not avoids(squares[done..end], zones) { return false }
+    if find_entered(squares[done..end], zones[..clear]) is some(index) { clear = index }
     done = end
   }
 
-  true
+  if clear < zones.size { clear } else { none }
 }
 
-fn squares_too_near(wall: Wall, scale: Scale) -> Area {
-  claim every square: Point { result.has(square) == is_too_near(square, wall, scale) }
+fn squares_too_near(area: Area, scale: Scale) -> Area {
+  claim every square: Point { result.has(square) == crowds(area, square, scale) }
 
-  area = wall.area()
   (west, east) = places_too_near(area.low.x, area.high.x, scale)
   (south, north) = places_too_near(area.low.y, area.high.y, scale)
   Area { low: Point { x: west, y: south }, high: Point { x: east, y: north } }
 }
 
-// Returns the first and last columns, or rows, that are too near a wall with this extent.
+// Returns the first and last columns, or rows, that are too near a block with this extent.
 fn places_too_near(low: Int, high: Int, scale: Scale) -> (Int, Int) {
   claim every place: Int {
     (result.0 <= place) == (low < (place + 1) * scale.step + scale.margin)
@@ -62,10 +84,15 @@ fn places_too_near(low: Int, high: Int, scale: Scale) -> (Int, Int) {
   ((low - scale.margin).floor_div(scale.step), (high + scale.margin).ceil_div(scale.step) - 1)
 }
 
-fn avoids(batch: [Point], zones: [Area]) -> Bool {
+// Returns the position of the first zone that has any of these squares.
+fn find_entered(batch: [Point], zones: [Area]) -> Int? {
   require not batch.is_empty()
-  claim result == every square in batch {
-    every zone in zones { not zone.has(square) }
+  claim if result is some(index) {
+    0 <= index < zones.size and any square in batch { zones[index].has(square) }
+  }
+
+  claim every index in 0..(result else zones.size) {
+    every square in batch { not zones[index].has(square) }
   }
 
   var bounds = Area.between(batch[0], batch[0])
@@ -75,7 +102,7 @@ fn avoids(batch: [Point], zones: [Area]) -> Bool {
     bounds = bounds.including(square)
   }
 
-  not zones.any(zone => zone.overlaps(bounds) and batch.any(square => zone.has(square)))
+  zones.find_where(zone => zone.overlaps(bounds) and batch.any(square => zone.has(square)))
 }
 
 test "a square may be just the margin from a wall, and no nearer" {
@@ -93,4 +120,17 @@ test "a square may be just the margin from a wall, and no nearer" {
   squares = List.filled_by(each(1, 256, 257, 600), i => Point { x: 3, y: i }).reversed()
   expect keeps_margin(squares, [wall], Scale { step: 10, margin: 25 })
   expect not keeps_margin(squares, [wall], Scale { step: 10, margin: 26 })
+}
+
+test "the first block that's too near is found, whichever the line reaches first" {
+  scale = Scale { step: 10, margin: 0 }
+  squares = List.filled_by(600, x => Point { x, y: 0 })
+  beside = Area.between(Point { x: 0, y: 10 }, Point { x: 6000, y: 20 })
+
+  // Each of these covers just one square, so none of its edges reaches inside any.
+  early = Area.between(Point { x: 10, y: 0 }, Point { x: 20, y: 10 })
+  late = Area.between(Point { x: 5900, y: 0 }, Point { x: 5910, y: 10 })
+  expect find_too_near(squares, [beside], scale) is none
+  expect find_too_near(squares, [beside, late, early], scale) == 1
+  expect find_too_near(squares, [beside, early, late], scale) == 1
 }
