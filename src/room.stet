@@ -120,7 +120,8 @@ fn Walk.of(legs: [Leg]) -> Walk {
   Walk(Point { x: 0, y: 0 }, if is_clockwise { walked_back(joined) } else { joined }, is_clockwise)
 }
 
-fn Walk.new(start: Point, legs: [Leg], is_clockwise: Bool) -> Walk {
+// Takes a leg for each wall, counterclockwise from `start` and back to it.
+pub fn Walk.new(start: Point, legs: [Leg], is_clockwise: Bool) -> Walk {
   walls = build_walls(start, legs)
   if find_meeting_walls(walls) is some((a, b)) {
     (first, second) = line_numbers(walls[a], walls[b])
