@@ -8,7 +8,6 @@ import ./layout
 import ./marks
 import ./outlines { Outline }
 import ./pictures { Picture }
-import ./room { Room }
 import ./samples
 import ./schedule
 import ./survey
@@ -67,12 +66,12 @@ fn expect_side(points: [Point], wall: Wall, side: Side, repeat: Repeat) {
 
 // The program gets the two texts, and its picture is held to what they were meant to say.
 fn expect_rules(outline: Outline, drawing: Drawing, pieces: Pieces) -> List<Side> {
-  (room, repeat) = (Room.parse(outline.text), Repeat.parse(drawing.text))
+  (site, repeat) = (Site.in_steps(outline.text), Repeat.parse(drawing.text))
+  room = site.room
   outline.expect_read_as(room.walls)
 
   sides = layout.plan(room, repeat, pieces)
   line = trace_line(sides, repeat)
-  site = Site.in_steps(room)
   picture = Picture.read(svg.draw(site, line))
   findings = survey.survey(picture, outline, drawing.repeat, pieces)
   survey.expect_schedule(schedule.describe(sides, line), findings, picture)

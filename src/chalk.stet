@@ -2,6 +2,7 @@
 import ./grid { Heading, Point }
 import ./measure { Scale }
 import ./room { Leg, Room, RoomError, Walk, Wall }
+import ./skips { Refusal, Straightened }
 import ./squares { KeptSquares, Run }
 
 // A chalk line among its walls. Both are measured from the same point on the grid.
@@ -9,23 +10,57 @@ pub type Site {
   pub readonly room: Room,         // the chalk line, in steps, whose walls are its sides
   pub readonly walls: List<Wall>,  // the measured walls, in ticks
   pub readonly scale: Scale,
+  refused: Refusal?,  // a skip that wasn't carried out, which `check_skips` has yet to report
 }
 
-// The walls of a room that's given in steps are their own chalk line.
-pub fn Site.in_steps(take room: Room) -> Site {
+// The straight walls of a room that's given in steps are their own chalk line.
+pub fn Site.in_steps(outline: Str) -> Site {
+  walk = Walk.parse_in_steps(outline)
+  straight = straighten(walk)
+  room = Room.of(straight.walk) catch e { fail blame(straight.refusal, e) }
+
   step = measure.ticks_per_unit
-  walls = room.walls.map(wall => Wall {
+  walls = walk.walls.map(wall => Wall {
     ..wall,
     start: wall.start.scaled(step),
     length: wall.length * step,
   })
 
-  Site { room, walls, scale: Scale { step, margin: 0 } }
+  Site { room, walls, scale: Scale { step, margin: 0 }, refused: straight.refusal }
 }
 
 pub fn Site.measured(outline: Str, scale: Scale) -> Site {
   walk = Walk.parse_measured(outline, scale.step)
-  walls = squares.align_with_grid(walk.walls, scale)
+  straight = straighten(walk)
+  room = chalk_line(straight.walk, scale) catch e { fail blame(straight.refusal, e) }
+  walls = squares.align_with_grid(walk.walls, straight.walk.walls, scale)
+  Site { room, walls, scale, refused: straight.refusal }
+}
+
+// A refusal has to wait for the border if a pilaster on a lower line may turn out to be in its way.
+fn straighten(walk: Walk) -> Straightened {
+  straight = skips.straighten(walk)
+  if straight.refusal is some(refusal) and refusal.is_final(walk.walls) {
+    fail RoomError.bad_skip(refusal)
+  }
+
+  straight
+}
+
+// A room may be too narrow just because a skip was refused.
+fn blame(refused: Refusal?, too_narrow: RoomError) -> RoomError {
+  if refused is some(refusal) { :bad_skip(refusal) } else { too_narrow }
+}
+
+// Fails unless every skip was carried out, and the border's squares are clear of what was skipped.
+pub fn Site.check_skips(self, border: [Point]) {
+  if skips.lowest_refusal(@refused, border, @walls, @scale) is some(refusal) {
+    fail RoomError.bad_skip(refusal)
+  }
+}
+
+fn chalk_line(walk: Walk, scale: Scale) -> Room {
+  walls = squares.align_with_grid(walk.walls, walk.walls, scale)
   corners = join_corners(find_corners(KeptSquares(walls, scale)))
 
   var legs = List<Leg>()
@@ -45,11 +80,9 @@ pub fn Site.measured(outline: Str, scale: Scale) -> Site {
     leg.line_number
   }) else panic("a chalk line has sides")
 
-  room = Room(corners[first], legs[first..] + legs[..first], walk.is_clockwise) catch _ {
+  Room(corners[first], legs[first..] + legs[..first], walk.is_clockwise) catch _ {
     fail RoomError.no_chalk_line
   }
-
-  Site { room, walls, scale }
 }
 
 // Returns the corners of the kept squares' outline, in any order. They're wherever a run starts or

@@ -322,3 +322,273 @@ test "a measured room's picture, schedule and marks match the model" (seed: u64)
     expect ran.stdout == room.marks(findings, repeat)
   })
 }
+
+test "the border runs straight past a doorway" with scenarios {
+  with_tool(() => {
+    write_file(
+      "room",
+      """
+        east 1012
+        south 115
+        east 826 skip  # the door
+        north 115
+        east 2694
+        north 3508
+        west 4532
+        south 3508
+        """,
+    )
+    expect marks_of("spiral room --step 40 --margin 100") == """
+      line 1: east 4320, gap 114, hooks at 200 400 600 840 1040 1240 1440 1640 1840 2080 2280 2480 2680 2880 3080 3280 3520 3720 3920
+      line 2: no side
+      line 3: no side
+      line 4: no side
+      line 5: no side
+      line 6: north 3280, gap 106, hooks at 200 400 600 840 1040 1240 1440 1640 1840 2040 2240 2480 2680 2880
+      line 7: west 4320, gap 114, hooks at 200 400 600 840 1040 1240 1440 1640 1840 2080 2280 2480 2680 2880 3080 3280 3520 3720 3920
+      line 8: south 3280, gap 106, hooks at 200 400 600 840 1040 1240 1440 1640 1840 2040 2240 2480 2680 2880
+
+      """
+  })
+}
+
+test "one wall runs past two doorways, from the middle of the first" with scenarios {
+  with_tool(() => {
+    write_file(
+      "room",
+      """
+        # Inches, clockwise, from the middle of the first of two doorways.
+        west 15
+        north 4.5
+        west 20.25
+        south 4.5
+        west 28 SKIP
+        north 4.5
+        west 12
+        north 70.5
+        east 108.75
+        south 70.5
+        west 18.5
+        south 4.5
+        west 15 skip
+        """,
+    )
+    expect marks_of("hook room --step 1.5 --margin 4.25") == """
+      line 2: no side
+      line 3: no side
+      line 4: west 99, gap 4.5, hooks at 6 12 18 25.5 31.5 37.5 43.5 49.5 55.5 61.5 67.5 75 81 87
+      line 5: no side
+      line 6: no side
+      line 7: no side
+      line 8: no side
+      line 9: north 61.5, gap 4.875, hooks at 6 12 18 24 31.5 37.5 43.5 49.5
+      line 10: east 99, gap 4.5, hooks at 6 12 18 25.5 31.5 37.5 43.5 49.5 55.5 61.5 67.5 75 81 87
+      line 11: south 61.5, gap 4.875, hooks at 6 12 18 24 31.5 37.5 43.5 49.5
+      line 12: no side
+      line 13: no side
+
+      """
+  })
+}
+
+test "a slot that's one step wide may be skipped" with scenarios {
+  with_tool(() => {
+    write_file(
+      "room",
+      """
+        east 14
+        south 3
+        east 1 skip
+        north 3
+        east 21
+        north 25
+        west 10
+        north 12
+        west 16
+        south 12
+        west 10
+        south 25
+        """,
+    )
+    expect marks_of("spiral room") == """
+      line 1: east 36, gap 0, hooks at 5 10 16 21 26
+      line 2: no side
+      line 3: no side
+      line 4: no side
+      line 5: no side
+      line 6: north 25, gap 0, hooks at 5 10 15
+      line 7: west 10, gap 0, no hooks
+      line 8: north 12, gap 0, hooks at 1
+      line 9: west 16, gap 0, hooks at 6
+      line 10: south 12, gap 0, hooks at 6
+      line 11: west 10, gap 0, hooks at 0
+      line 12: south 25, gap 0, hooks at 5 10 15
+
+      """
+  })
+}
+
+test "a flat pilaster may be skipped" with scenarios {
+  with_tool(() => {
+    write_file(
+      "room",
+      """
+        east 2410
+        north 1830
+        west 700
+        south 8
+        west 310 skip # a flat pilaster
+        north 8
+        west 1400
+        south 1830
+        """,
+    )
+    expect marks_of("spiral room --step 40 --margin 100") == """
+      line 1: east 2200, gap 115, hooks at 200 400 600 800 1000 1200 1400 1600 1800
+      line 2: north 1600, gap 105, hooks at 200 400 600 800 1000 1200
+      line 3: west 2200, gap 115, hooks at 200 400 600 800 1000 1200 1400 1600 1800
+      line 4: no side
+      line 5: no side
+      line 6: no side
+      line 7: no side
+      line 8: south 1600, gap 105, hooks at 200 400 600 800 1000 1200
+
+      """
+  })
+}
+
+test "the straight wall places the grid, however long the skipped one is" with scenarios {
+  with_tool(() => {
+    write_file(
+      "room",
+      """
+        east 0.5
+        south 0.33
+        east 2.1 skip # French windows
+        north 0.33
+        east 0.62
+        north 2.44
+        west 3.22
+        south 2.44
+        """,
+    )
+    expect marks_of("spiral room --step 0.05 --margin 0.1") == """
+      line 1: east 3, gap 0.12, hooks at 0.25 0.5 0.75 1 1.25 1.5 1.75 2 2.25 2.5
+      line 2: no side
+      line 3: no side
+      line 4: no side
+      line 5: no side
+      line 6: north 2.2, gap 0.11, hooks at 0.3 0.55 0.85 1.1 1.4 1.65
+      line 7: west 3, gap 0.12, hooks at 0.25 0.5 0.75 1 1.25 1.5 1.75 2 2.25 2.5
+      line 8: south 2.2, gap 0.11, hooks at 0.3 0.55 0.85 1.1 1.4 1.65
+
+      """
+  })
+}
+
+// Takes an outline with commas between its lines.
+fn run_in(outline: Text, options: Text = "", repeat: Text = "spiral") -> CommandResult {
+  write_file("room", outline.replace(", ", "\n"))
+  run_command("{repeat} room --marks {options}")
+}
+
+const tape = "--step 40 --margin 100"
+
+fn lacks_returns(line_number: Int) -> CommandResult {
+  refused(
+    1,
+    "in the room, line {line_number}: can't skip this wall: it has to lie between equally long "
+      + "returns, with walls beyond them that head its way",
+  )
+}
+
+fn juts_out(line_number: Int) -> CommandResult {
+  refused(
+    1,
+    "in the room, line {line_number}: can't skip this wall: it juts out so far that the border "
+      + "would run into it, or come within the margin",
+  )
+}
+
+test "a wall can't be skipped between unequal returns, or with none" with scenarios {
+  with_tool(() => {
+    doorway = "east 1012, south 115, east 826 skip, north 120, east 2694"
+    expect run_in("{doorway}, north 3503, west 4532, south 3508", tape) == lacks_returns(3)
+    expect run_in("east 40, north 30 skip, west 40, south 30") == lacks_returns(2)
+  })
+}
+
+fn with_pilaster(depth: Text) -> Text {
+  "east 2410, north 1830, west 700, south {depth}, west 310 skip, north {depth}, west 1400, south 1830"
+}
+
+test "a skipped pilaster may use up the gap, but not the margin" with scenarios {
+  with_tool(() => {
+    expect run_in(with_pilaster("15"), tape).stdout.contains("line 3: west 2200, gap 115,")
+    expect run_in(with_pilaster("15.001"), "{tape} -o out.svg") == juts_out(5)
+    expect read_file("out.svg") is none
+  })
+}
+
+test "with no margin, the border still may not run through a pilaster" with scenarios {
+  options = each("", "--step 1")
+  with_tool(() => {
+    outline = "east 9, north 1, east 2 skip, south 1, east 9, north 20, west 20, south 20"
+    expect run_in(outline, options) == juts_out(3)
+  })
+}
+
+// One arch has its legs in columns 9 and 11.
+test "a pilaster may be skipped if the line happens to go round it" with scenarios {
+  with_tool(() => {
+    write_file("arch", "+---+\n|   |\n+   +-+\n")
+    rest = "north 1, east 1 skip, south 1"
+    plain = run_in("east 20, north 20, west 20, south 20", repeat: "arch")
+    clear = run_in("east 10, {rest}, east 9, north 20, west 20, south 20", repeat: "arch")
+    expect clear.stdout.lines().first() == plain.stdout.lines()[0]
+    expect run_in("east 9, {rest}, east 10, north 20, west 20, south 20", repeat: "arch")
+      == juts_out(3)
+  })
+}
+
+test "the lowest skip that can't be carried out is named, whatever is wrong with it"
+    with scenarios {
+  options = each("", "--step 1")
+  with_tool(() => {
+    pilaster = "east 9, north 1, east 2 skip, south 1, east 9"
+    expect run_in("{pilaster}, north 20 skip, west 20, south 20", options) == juts_out(3)
+    expect run_in("south 20 skip, {pilaster}, north 20, west 20", options) == lacks_returns(1)
+
+    clockwise = "west 9, north 1, west 2 skip, south 1, west 9"
+    expect run_in("{clockwise}, {clockwise}, north 20, east 40, south 20", options) == juts_out(3)
+  })
+}
+
+test "a bad skip is reported after an outline that's broken, and before one that's narrow"
+    with scenarios {
+  options = each("", "--step 1")
+  with_tool(() => {
+    expect run_in("east 4, north 3 skip, west 3, south 3", options).stderr
+      .contains("the outline ends 1")
+
+    // The second would be a good room, once it was straight.
+    expect run_in("east 5 skip, west 5", options).stderr.contains("run into each other")
+    expect run_in(
+      "east 3, north 9, east 2 skip, south 9, east 3, north 5, west 8, south 5",
+      options,
+    ).stderr.contains("run into each other")
+
+    pilaster = "east 3, north 1, east 2 skip, south 1, east 3"
+    slot = "west 3, north 2, west 1 skip, south 3, west 4"
+    expect run_in("{slot}, south 4, {pilaster}, north 5", options) == lacks_returns(3)
+  })
+}
+
+test "a bad skip is named if the room is too narrow to judge an earlier pilaster" with scenarios {
+  options = each("", "--step 1 --margin 3")
+  with_tool(() => {
+    outline = "east 3, north 1, east 2 skip, south 1, east 3, north 5, "
+      + "west 3, north 2, west 1 skip, south 3, west 4, south 4"
+    expect run_in(outline, options) == lacks_returns(9)
+  })
+}

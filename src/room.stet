@@ -2,6 +2,7 @@
 // A line may end with "skip".
 import ./grid { Area, Heading, Point, find_overlap }
 import ./measure { Step }
+import ./skips { Refusal }
 
 const max_steps_round = 1_000_000  // A measured outline that's longer probably mixes units.
 
@@ -40,6 +41,7 @@ pub type RoomError =
   | too_many_steps
   | too_many_ticks
   | no_chalk_line
+  | bad_skip(Refusal)
 
 pub fn RoomError.message(self) -> Text {
   match self {
@@ -63,6 +65,8 @@ pub fn RoomError.message(self) -> Text {
     :no_chalk_line =>
       "the floor is too narrow: inside the margin, it has to be in one piece that's at least two "
         + "steps wide throughout"
+    :bad_skip(refusal) =>
+      "line {refusal.line_number}: can't skip this wall: {refusal.problem.message}"
   }
 }
 
@@ -79,11 +83,11 @@ fn describe_miss(offset: Point, describe_length: fn(Int) -> Text) -> Text {
 // One line of the outline.
 pub data Leg { line_number: Int, heading: Heading, length: Int, is_skipped: Bool = false }
 
-pub fn Room.parse(outline: Str) -> Room {
+pub fn Walk.parse_in_steps(outline: Str) -> Walk {
   legs = parse_legs(outline, parse_leg_in_steps)
   if find_miss(legs) is some(gap) { fail RoomError.not_closed(gap) }
 
-  Room.of(Walk.of(legs))
+  Walk.of(legs)
 }
 
 // The walls' positions and lengths are in ticks.
@@ -136,7 +140,7 @@ pub fn Room.new(start: Point, legs: [Leg], is_clockwise: Bool) -> Room {
   Room.of(Walk(start, legs, is_clockwise))
 }
 
-fn Room.of(take walk: Walk) -> Room {
+pub fn Room.of(take walk: Walk) -> Room {
   Walk { walls, is_clockwise } = take walk
   if find_narrow_gap(walls) is some((a, b)) {
     (first, second) = line_numbers(walls[a], walls[b])

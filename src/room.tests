@@ -3,6 +3,8 @@ import ./drawings
 import ./outlines { Outline, Verdict }
 import ./samples
 
+fn Room.parse(outline: Str) -> Room { Room.of(Walk.parse_in_steps(outline)) }
+
 fn summary(outline: Str) -> Text {
   Room.parse(outline).walls
     .map(wall => "{wall.line_number}: {wall.heading.name} {wall.length} {wall.last_corner.name}")

@@ -1,5 +1,7 @@
 // Runs straight past the doorways and pilasters that the outline says to skip.
-import ./grid { Area }
+import ./clearance
+import ./grid { Area, Point }
+import ./measure { Scale }
 import ./room { Leg, Walk, Wall }
 
 pub table Problem  | message: Str {
@@ -7,6 +9,7 @@ pub table Problem  | message: Str {
   neighbor_skipped | "one of its returns, or a wall just beyond them, is skipped too"
   shares_return    | "a wall just beyond its returns is a return of another skipped wall"
   meets_wall       | "the straight wall would run into another"
+  in_the_way       | "it juts out so far that the border would run into it, or come within the margin"
 }
 
 pub data Refusal { line_number: Int, problem: Problem }
@@ -59,6 +62,34 @@ fn refuse(
   skips.retain(skip => not has_problem(skip))
 }
 
+// A skipped pilaster is still there, so the border has to stay off it and keep the margin. Returns
+// the lowest skip whose pilaster is in the border's way, unless a lower one was already refused.
+pub fn lowest_refusal(
+  refused: Refusal?,
+  border: [Point],
+  measured: [Wall],
+  scale: Scale,
+) -> Refusal? {
+  pilasters = pilasters_before(refused, measured)
+  index = clearance.find_too_near(border, pilasters.map(skip => skip.footprint()), scale)
+    else return refused
+  Refusal { line_number: pilasters[index].wall.line_number, problem: :in_the_way }
+}
+
+// Whether a refusal is the lowest, wherever the border goes.
+pub fn Refusal.is_final(self, measured: [Wall]) -> Bool {
+  pilasters_before(self, measured).is_empty()
+}
+
+fn pilasters_before(refused: Refusal?, measured: [Wall]) -> List<Skip> {
+  var pilasters = find_skips(measured).filter(skip => skip.wall.first_corner == :outside)
+  if refused is some(refusal) {
+    pilasters.retain(skip => skip.wall.line_number < refusal.line_number)
+  }
+
+  pilasters.sorted_by(skip => skip.wall.line_number)
+}
+
 fn find_skips(walls: [Wall]) -> List<Skip> {
   var skips = List<Skip>()
   for index, wall in walls {
@@ -90,6 +121,8 @@ fn Skip.has_skipped_neighbor(self) -> Bool {
 fn Skip.returns(self) -> List<Wall> { [@first_return, @last_return] }
 
 fn Skip.passed_walls(self) -> List<Wall> { [@first_return, @wall, @last_return] }
+
+fn Skip.footprint(self) -> Area { Area.between(@first_return.start, @last_return.start) }
 
 // Counts the walls that touch or cross the straight way from one return to the other.
 fn Skip.walls_in_opening(self, walls: [Area]) -> Int {

@@ -4,10 +4,15 @@ import ./grid { Heading, Point }
 import ./measure { Scale }
 import ./room { Wall }
 
-// Moves the walls so that the grid's lines are at the multiples of the step.
-pub fn align_with_grid(walls: [Wall], scale: Scale) -> List<Wall> {
-  x = grid_line(leading_wall(walls, :south).start.x, leading_wall(walls, :north).start.x, scale)
-  y = grid_line(leading_wall(walls, :east).start.y, leading_wall(walls, :west).start.y, scale)
+// Moves the walls so that the grid's lines are at the multiples of the step. The grid is placed by
+// the `straight` walls, which run past any skips.
+pub fn align_with_grid(walls: [Wall], straight: [Wall], scale: Scale) -> List<Wall> {
+  x = grid_line(
+    leading_wall(straight, :south).start.x,
+    leading_wall(straight, :north).start.x,
+    scale,
+  )
+  y = grid_line(leading_wall(straight, :east).start.y, leading_wall(straight, :west).start.y, scale)
   walls.map(wall => Wall { ..wall, start: Point { x: wall.start.x - x, y: wall.start.y - y } })
 }
 

@@ -2,10 +2,15 @@ import random
 import ./room { Walk }
 import ./taped { Taped }
 
+fn aligned_walls(outline: Text, scale: Scale) -> List<Wall> {
+  walls = Walk.parse_measured(outline, scale.step).walls
+  align_with_grid(walls, walls, scale)
+}
+
 // Returns the gap from the wall on each line to the next grid line on its floor's side.
 fn gaps(outline: Text, step: Int, margin: Int = 0) -> List<Text> {
   scale = Scale { step: step * measure.ticks_per_unit, margin: margin * measure.ticks_per_unit }
-  align_with_grid(Walk.parse_measured(outline, scale.step).walls, scale)
+  aligned_walls(outline, scale)
     .sorted_by(wall => wall.line_number)
     .map(wall => measure.describe((-wall.level()).floor_mod(scale.step)))
 }
@@ -26,7 +31,7 @@ test "the squares that are kept are the model's, and every change of row is know
   var rng = random.new(seed)
   room = Taped.random(edit rng)
   scale = room.scale()
-  walls = align_with_grid(Walk.parse_measured(room.text(), scale.step).walls, scale)
+  walls = aligned_walls(room.text(), scale)
   (kept, origin) = (KeptSquares(walls, scale), room.origin_of(walls))
 
   var found = Set<Point>()
