@@ -1,6 +1,7 @@
 // These tests run the real main on a simulated machine.
 import random
 import server/scenarios { CommandResult, read_file, run_command, write_file }
+import ./doorways { Skipping }
 import ./outlines { Outline }
 import ./pictures { Picture }
 import ./samples
@@ -590,5 +591,57 @@ test "a bad skip is named if the room is too narrow to judge an earlier pilaster
     outline = "east 3, north 1, east 2 skip, south 1, east 3, north 5, "
       + "west 3, north 2, west 1 skip, south 3, west 4, south 4"
     expect run_in(outline, options) == lacks_returns(9)
+  })
+}
+
+// Runs the room with its skips, and the straight room that a user would have had to write.
+fn expect_run_as_straight(room: Skipping, options: Text) {
+  ran = run_in(room.text(), "{options} -o out.svg", "key")
+  if room.impossible().min() is some(lowest) {
+    named = room.skipped.filter(line => ran.stderr.contains("line {line}: can't skip"))
+    expect ran.exit_code == 1 and ran.stdout == "" and named.size == 1
+    expect named[0] == lowest or (named[0] < lowest and ran != lacks_returns(named[0]))
+    return
+  }
+
+  (straight, corner) = room.straightened() else {
+    expect ran.exit_code == 1 and ran.stderr.contains("the straight wall would run into another")
+    return
+  }
+
+  plain = run_in(straight.text(), "{options} -o plain.svg", "key")
+  if plain.exit_code != 0 {
+    expect ran == plain
+    return
+  }
+
+  border =
+    doorways.border_in(read_file("plain.svg") else panic("nothing was saved"), straight, corner)
+  if not room.has_space_for(border) {
+    expect ran == juts_out(room.first_in_the_way(border))
+    return
+  }
+
+  expect ran == CommandResult { ..plain, stdout: room.marks(plain.stdout) }
+  room.expect_picture(read_file("out.svg") else panic("nothing was saved"), border)
+}
+
+test "a room with skips gets its straight room's border, if that keeps the margin" (seed: u64)
+    with scenarios {
+  var rng = random.new(seed)
+  drawing = samples.random_drawing(edit rng, tallest: 2)
+  measured = Skipping.random(Taped.random(edit rng), edit rng)
+  in_steps = Skipping.random(
+    Taped { outline: samples.random_room(edit rng), step: 2, margin: 0, thousandths: 1000 },
+    edit rng,
+  )
+  with_tool(() => {
+    write_file("key", drawing.text)
+    room = measured.room
+    expect_run_as_straight(
+      measured,
+      "--step {room.number(room.step)} --margin {room.number(room.margin)}",
+    )
+    expect_run_as_straight(in_steps, "")
   })
 }

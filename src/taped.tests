@@ -50,6 +50,8 @@ pub fn Taped.number(self, length: Int) -> Text {
 
 pub fn Taped.text(self) -> Text {
   lines = @outline.text.lines().map(line => {
+    if line.is_empty() { return "" }
+
     (heading, some(divisions)) = line.cut(' ') else panic("each line is a wall")
     "{heading} {@number(2 * (divisions.to_int() else panic("it's a number")))}"
   })
@@ -107,7 +109,7 @@ pub fn Taped.kept_squares(self) -> Set<Point> {
   kept
 }
 
-fn is_all_floor(floor: Floor, low: Point, size: Int) -> Bool {
+pub fn is_all_floor(floor: Floor, low: Point, size: Int) -> Bool {
   for x in low.x..low.x + size {
     for y in low.y..low.y + size {
       if not floor.has(Point { x, y }) { return false }
