@@ -60,6 +60,13 @@ def uneven_gallery(alcoves):
     return crack.join(bays) + crack + f"east 1000\nnorth 2400\nwest {width}\nsouth 2400\n"
 
 
+def corridor(bays):
+    """In millimeters. Each bay has a doorway and a flat pilaster, and both are skipped."""
+    door = "east 4000\nsouth 115\neast 826 skip\nnorth 115\n"
+    pilaster = "east 4000\nnorth 8\neast 310 skip\nsouth 8\n"
+    return (door + pilaster) * bays + f"east 1000\nnorth 2440\nwest {9136 * bays + 1000}\nsouth 2440\n"
+
+
 def shown_corners(picture, name):
     """Returns where a closed path's corners are shown, once it has been shifted."""
     path = picture.find(f"*[@id='{name}']")
@@ -115,3 +122,4 @@ check("a large, sparse repeat", battlement(40, 41), rectangle(200, 170), corners
 tape = ["--step", "50", "--margin", "100.5"]
 check("a million steps round", spiral(4), rectangle(12_500_000.125, 12_499_999.875), 4, tape)
 check("many measured walls", spiral(4), uneven_gallery(500), 2004, tape)
+check("many skips, and nearly a million steps round", spiral(4), corridor(2699), 4, tape)
