@@ -52,6 +52,27 @@ If it would fall apart or narrow to one step, the room is refused as too narrow.
 chalk line's *sides*, and each takes the line number of the wall that it stands off. The schedule lists
 the sides, in steps. The picture shows the measured walls, and its unit is still one step.
 
+## Running past a doorway
+End a line with `skip` to carry the border straight past a door reveal or a pilaster, with or without
+`--step`.
+
+    east 1012
+    south 115
+    east 826 skip  # the door
+    north 115
+    east 2694
+
+The skipped wall has to lie between two *returns*, which are equally long and head opposite ways, and
+the walls beyond those have to head its way. None of these four may be skipped too. The five then count
+as one straight wall, here `east 4532`, which may run past more skips. It takes the lowest line number of
+its walls that are neither skipped nor returns, and in the marks the others say "no side". The picture
+still shows every wall. If a wall was measured in parts, `skip` on any part skips all of it.
+
+A skip that can't be carried out exits with 1, and "can't skip" gives the lowest such wall's line and the
+reason. That includes a straight wall that would run into another, and a pilaster that the border would
+run into or come within the margin of. With a gap of 115 and a margin of 100, a pilaster may jut out by
+15. Without `--step` there's no gap, so a pilaster can hardly ever be skipped.
+
 ## The marks
 `--marks` prints where each hook begins, in place of the picture, which `-o` still saves.
 
@@ -63,7 +84,8 @@ the sides, in steps. The picture shows the measured walls, and its unit is still
 
 Each wall's line gives its side's heading as you walked it, its length, and its distance from the wall.
 Measure along the side, from the end that you reached first, to the near edge of the hook's nearest
-square. Corner pieces aren't listed. Without `--step`, the walls are the sides, and all is in steps.
+square. Corner pieces aren't listed. Without `--step`, the straight walls are the sides, and all is in
+steps.
 
 ## How sure it is
 **Checked on every run:** the border is one closed line that never touches itself. The check is proved
@@ -72,6 +94,10 @@ to accept just such lines, and nothing is drawn without it. That the layout alwa
 **Checked on every run with `--step`:** no square of the border is nearer to a measured wall than the
 margin. That check is proved exact too. Reading the walls and moving them onto the grid are only tested,
 and so is that every border passes.
+
+**Checked on every run with a skip:** no square of the border is on a skipped pilaster, or nearer to it
+than the margin. Given the pilasters, that check is proved to find just the first that's in the way.
+Listing them is only tested, and so are the other refusals and the straight walls themselves.
 
 **Proved,** of the plan for each wall, for any room and repeat:
 - Each row is filled exactly by whole hooks and their connectors. A wall's rows lie between its
@@ -112,10 +138,13 @@ schedule.
   room, and holds the line, the schedule and the marks to that. It does so in tight rooms too.
 - src/taped.tests works out the grid and the chalk line of random measured rooms, square by square,
   with margins of up to two steps. The picture, the schedule and the marks are held to that.
+- src/doorways.tests skips walls of random rooms. Each has to get the border, the schedule and the marks
+  of its straight room, unless that border would leave the measured floor or break the margin. Which skip
+  is named when they fail in different ways, or run into a wall, is only pinned down by examples.
 - The random repeats are at most 6 steps wide and 4 high. For larger repeats, and for thousands of
   walls, test/large.py checks only that the line is closed, apart and on the floor, and that the
   schedule has its length and a piece at every corner, and as many repeats as the marks. It also tries
-  a measured room that's a million steps round.
+  a measured room that's a million steps round, and one with over 5,000 skips.
 
 The corner search keeps only its most promising paths, so it may miss the closest likeness. How its
 pieces look is tested on one repeat. It takes under a second for a repeat that's up to 20 steps high,
