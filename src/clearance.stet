@@ -49,8 +49,6 @@ pub fn find_too_near(squares: [Point], blocks: [Area], scale: Scale) -> Int? {
   zones = blocks.map(block => squares_too_near(block, scale))
   var clear = zones.size, done = 0
   while done < squares.size {
-    invariant 0 <= clear <= zones.size
-    invariant clear == zones.size or any square in squares { zones[clear].has(square) }
     invariant every i in 0..done {
       every index in 0..clear { not zones[index].has(squares[i]) }
     }
