@@ -139,8 +139,8 @@ schedule.
 - src/taped.tests works out the grid and the chalk line of random measured rooms, square by square,
   with margins of up to two steps. The picture, the schedule and the marks are held to that.
 - src/doorways.tests skips walls of random rooms. Each has to get the border, the schedule and the marks
-  of its straight room, unless that border would leave the measured floor or break the margin. Which skip
-  is named when they fail in different ways, or run into a wall, is only pinned down by examples.
+  of its straight room, unless that border would leave the measured floor or break the margin. A refusal
+  has to name the lowest skip that fails.
 - The random repeats are at most 6 steps wide and 4 high. For larger repeats, and for thousands of
   walls, test/large.py checks only that the line is closed, apart and on the floor, and that the
   schedule has its length and a piece at every corner, and as many repeats as the marks. It also tries

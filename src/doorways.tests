@@ -51,21 +51,38 @@ fn Skipping.is_well_formed(self, line: Int) -> Bool {
 }
 
 // Returns the skips that the walls around them rule out.
-pub fn Skipping.impossible(self) -> List<Int> {
+fn Skipping.impossible(self) -> List<Int> {
   @skipped.filter(line => {
     not @is_well_formed(line)
       or [-3, 3].any(onward => @is_well_formed(@wall(line, onward).line_number))
   })
 }
 
-// Returns the straight room, with blank lines to keep the numbers, and where its bounds start on
-// the measured floor. It's none if its walls would meet.
-pub fn Skipping.straightened(self) -> (Taped, Point)? {
+// Returns the walls that begin the straight ones.
+fn Skipping.first_walls(self) -> List<Wall> {
   dropped = @skipped.flat_map(line => [-1, 0, 1, 2].map(onward => @wall(line, onward)))
-  firsts = @room.outline.walls.filter(wall => not dropped.has(wall))
-  corners = firsts.map(wall => wall.start)
-  if outlines.judge(corners) == :walls_meet { return none }
+  @room.outline.walls.filter(wall => not dropped.has(wall))
+}
 
+// Keeps just the skips that the outline allows, with no point of the straight walls passed twice.
+pub fn Skipping.carried_out(self) -> Skipping {
+  var kept = Skipping { ..self, skipped: @skipped.filter(line => not @impossible().has(line)) }
+  loop {
+    points = outlines.walk_around(kept.first_walls().map(wall => wall.start))
+    if Set.of(points).size == points.size { return kept }
+
+    kept.skipped.retain(line => {
+      opening = outlines.walk_around([@wall(line, -1).start, @wall(line, 2).start])
+      opening.all(at => points.count(point => point == at) == 1)
+    })
+  }
+}
+
+// Returns the straight room, with blank lines to keep the numbers, and where its bounds start on
+// the measured floor.
+pub fn Skipping.straightened(self) -> (Taped, Point) {
+  firsts = @first_walls()
+  corners = firsts.map(wall => wall.start)
   is_clockwise = @room.outline.is_clockwise
   var walls = Outline.of(corners).walls
   var lines: List<Text> = List.filled(@room.outline.text.lines().size, "")

@@ -2,6 +2,7 @@
 import random
 import server/scenarios { CommandResult, read_file, run_command, write_file }
 import ./doorways { Skipping }
+import ./grid { Point }
 import ./outlines { Outline }
 import ./pictures { Picture }
 import ./samples
@@ -596,52 +597,51 @@ test "a bad skip is named if the room is too narrow to judge an earlier pilaster
 
 // Runs the room with its skips, and the straight room that a user would have had to write.
 fn expect_run_as_straight(room: Skipping, options: Text) {
+  carried_out = room.carried_out()
+  (straight, corner) = carried_out.straightened()
   ran = run_in(room.text(), "{options} -o out.svg", "key")
-  if room.impossible().min() is some(lowest) {
-    named = room.skipped.filter(line => ran.stderr.contains("line {line}: can't skip"))
-    expect ran.exit_code == 1 and ran.stdout == "" and named.size == 1
-    expect named[0] == lowest or (named[0] < lowest and ran != lacks_returns(named[0]))
-    return
-  }
-
-  (straight, corner) = room.straightened() else {
-    expect ran.exit_code == 1 and ran.stderr.contains("the straight wall would run into another")
-    return
-  }
-
   plain = run_in(straight.text(), "{options} -o plain.svg", "key")
-  if plain.exit_code != 0 {
+
+  var failed = room.skipped.filter(line => not carried_out.skipped.has(line))
+  var border = List<Point>()
+  if plain.exit_code == 0 {
+    border =
+      doorways.border_in(read_file("plain.svg") else panic("nothing was saved"), straight, corner)
+    if not room.has_space_for(border) { failed.push(carried_out.first_in_the_way(border)) }
+  }
+
+  if failed.min() is some(lowest) {
+    expect ran.exit_code == 1 and ran.stdout == ""
+    expect ran.stderr.contains("line {lowest}: can't skip")
+    expect (ran == juts_out(lowest)) == carried_out.skipped.has(lowest)
+  } else if plain.exit_code != 0 {
     expect ran == plain
-    return
+  } else {
+    expect ran == CommandResult { ..plain, stdout: room.marks(plain.stdout) }
+    room.expect_picture(read_file("out.svg") else panic("nothing was saved"), border)
   }
+}
 
-  border =
-    doorways.border_in(read_file("plain.svg") else panic("nothing was saved"), straight, corner)
-  if not room.has_space_for(border) {
-    expect ran == juts_out(room.first_in_the_way(border))
-    return
-  }
-
-  expect ran == CommandResult { ..plain, stdout: room.marks(plain.stdout) }
-  room.expect_picture(read_file("out.svg") else panic("nothing was saved"), border)
+fn expect_random_skips(seed: u64) {
+  var rng = random.new(seed)
+  drawing = samples.random_drawing(edit rng, tallest: 2)
+  measured = Skipping.random(Taped.random(edit rng), edit rng)
+  whole = Taped { outline: samples.random_room(edit rng), step: 2, margin: 0, thousandths: 1000 }
+  in_steps = Skipping.random(whole, edit rng)
+  room = measured.room
+  (step, margin) = (room.number(room.step), room.number(room.margin))
+  with_tool(() => {
+    write_file("key", drawing.text)
+    expect_run_as_straight(measured, "--step {step} --margin {margin}")
+    expect_run_as_straight(in_steps, "")
+  })
 }
 
 test "a room with skips gets its straight room's border, if that keeps the margin" (seed: u64)
     with scenarios {
-  var rng = random.new(seed)
-  drawing = samples.random_drawing(edit rng, tallest: 2)
-  measured = Skipping.random(Taped.random(edit rng), edit rng)
-  in_steps = Skipping.random(
-    Taped { outline: samples.random_room(edit rng), step: 2, margin: 0, thousandths: 1000 },
-    edit rng,
-  )
-  with_tool(() => {
-    write_file("key", drawing.text)
-    room = measured.room
-    expect_run_as_straight(
-      measured,
-      "--step {room.number(room.step)} --margin {room.number(room.margin)}",
-    )
-    expect_run_as_straight(in_steps, "")
-  })
+  expect_random_skips(seed)
+}
+
+test "a pilaster is named before a later skip that runs into a wall" with scenarios {
+  expect_random_skips(2479383225410272894)
 }
