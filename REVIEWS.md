@@ -1,0 +1,48 @@
+# Reviews
+
+## 2027-01-07, at bc66241
+
+**No bug found.**
+
+### What I tried
+- About 25,000 random repeats and rooms, against my own square-by-square model: with and without
+  `--step`, margins, doorways and pilasters, both ways round, and walls in parts. The line was closed,
+  apart, on the floor and clear of the margin. The grid, the sides, their numbers, the gaps and "too
+  narrow" matched, and each listed hook was in the picture. This model doesn't ask whether another hook
+  would have fitted.
+- About 4,300 tangled rooms with skips on any wall. Every skip of the wrong shape was refused, and the
+  line that was named was never above the lowest of those.
+- CRLF, byte-order marks, tabs, `SkIp`, `skip` in a comment, files that were cut short, doubled or
+  swapped, pipes, `-o` through links and onto an input, and a full disk. A refusal leaves an older
+  picture as it was.
+- The limits: just 1,000,000 steps round and 2 more, steps and margins of 0.001 to 10^14, a doorway
+  2^31 - 1 deep, and 5,000 skips, good or refused, each in under a second. I looked at four pictures.
+
+### For the owner to decide
+These are gaps that README.md or NOTES.md names, or that a ticket asked for. Unless it says otherwise,
+each is with examples/spiral.key and `--step 40 --margin 100 --marks`. Commas part an outline's lines.
+
+1. **A pilaster of any usual depth can't be skipped,** though the ticket offers that. This is the first
+   question in NOTES.md. `east 2410, north 1830, west 700, south 16, west 310 skip, north 16, west 1400,
+   south 1830` is "can't skip", and one of 15 passes. The allowance is always under half a step, so a
+   wider margin is no cure. With the room 1840 deep, even a pilaster of 1 is refused. Should the straight
+   side move out far enough to clear the pilaster?
+2. **A shallow post in a corner takes the main wall's marks.** In `east 2350, north 10, east 60,
+   north 1820, west 2410, south 1830`, the long wall says `line 1: no side`, and the post's face, which is
+   60 long, says `line 3: east 2200, gap 105`. The chalk line is 115 from the long wall, so a painter who
+   measures 105 from it is 10 out. You settled this, but README.md doesn't warn of it.
+3. **Doorways in a corner can't be skipped.** With no `--step`, the two in `east 30, south 3,
+   east 10 skip, north 3, east 3, north 10 skip, west 3, north 20, west 40, south 30` are refused, which
+   is the second question in NOTES.md. So is one door that's flush with the corner, as in `east 30,
+   south 3, east 10 skip, north 33, west 40, south 30`, by the ticket's rule on returns.
+4. **Two refusals don't say what to mend.** A cupboard with a narrow opening makes the whole room "too
+   narrow", with no line number: `east 3000, north 2000, west 1000, north 115, west 200, north 900,
+   west 600, south 900, east 550, south 115, west 1750, south 2000`. And `east 826 skipp` is told to give
+   a heading and a length, with no mention of `skip`.
+5. **The corner search is slower than README.md said,** which was under a second up to 20 steps high,
+   and a minute at 200. A stepped pyramid took 1.4 s at 9 steps high, and 3.5 s at 20. A battlement
+   that's 19 high and 301 wide took 5 s. One that's 1 wide took 15 s at 101 high, and nearly 5 minutes at
+   201. You've called the search fast enough, and I doubt that anyone paints the slow ones. The comment
+   in src/corners.stet gives the same figures.
+6. **Without `--step`, only memory limits a room's size.** A square of 5,000,000 steps a side took 14 s
+   and 5 GB. I didn't run it out of memory.
