@@ -88,48 +88,46 @@ square. Corner pieces aren't listed. Without `--step`, the straight walls are th
 steps.
 
 ## How sure it is
-**Checked on every run:** the border is one closed line that never touches itself. The check is proved
-to accept just such lines, and nothing is drawn without it. That the layout always passes is tested.
+**Checked on every run,** before anything is drawn or listed. Each check is proved to find just what
+breaks its rule.
+- The border is one closed line that never touches itself. That it always passes is only tested.
+- With `--step`, no square of the border is nearer to a measured wall than the margin. That it always
+  passes is only tested, and so are reading the walls and moving them onto the grid.
+- No square of the border is on a skipped pilaster, or nearer to it than the margin. Finding the
+  pilasters in the outline is only tested.
 
-**Checked on every run with `--step`:** no square of the border is nearer to a measured wall than the
-margin. That check is proved exact too. Reading the walls and moving them onto the grid are only tested,
-and so is that every border passes.
+**Proved, of the plan.** The program first plans each wall's corner pieces and its *rows* of hooks, and
+then draws the line. That the line follows the plan is only tested. A wall here is one that the border
+follows: a straight wall past any skips, or with `--step` a side of the chalk line.
+- Every wall is in the plan. If a corner has a piece, it's the one for that kind of corner, and both
+  walls agree on it.
+- Each row is filled exactly by whole hooks and their connectors. A wall's rows lie between its corners,
+  and don't overlap.
+- A wall's connectors differ by at most one grid step, and none beside a hook is shorter than you drew
+  it. Where there's no row the line runs plain, and that doesn't count as a connector.
+- A wall's hooks keep off the squares beside every other wall, and off that wall's hooks.
 
-**Checked on every run with a skip:** no square of the border is on a skipped pilaster, or nearer to it
-than the margin. Given the pilasters, that check is proved to find just the first that's in the way.
-Listing them is only tested, and so are the other refusals and the straight walls themselves.
+**Proved, of how many hooks a wall gets,** given the list of what stands in its way, such as a far wall
+or a corner piece. Making that list, and putting every wall's rows in the plan, are only tested.
+- No hook stands where something on the list is in the way.
+- Every clear stretch between the corner pieces gets all the hooks that fit, with a connector at each end.
+- If a hook fits in the longest stretch, its row fills it from end to end. The exception is a wall with
+  several stretches, where that would put its connectors two steps apart.
 
-**Proved,** of the plan for each wall, for any room and repeat:
-- Each row is filled exactly by whole hooks and their connectors. A wall's rows lie between its
-  corners, and don't overlap.
-- All the connectors on a wall differ by at most one grid step, and none beside a hook is shorter
-  than the one that was read from your drawing.
-- The strip that a wall's hooks stand in never reaches the squares beside another wall, or the strip
-  of that wall's hooks.
-- Every wall is in the plan, and the two walls at a corner agree on its piece, which is the one for
-  that kind of corner.
-
-**Proved,** of the rows that are worked out for a wall, given the list of what stands in its way.
-Making that list, and putting every wall's rows in the plan, are only tested.
-- No clear stretch is missed, and no hook stands in a column that's on the list.
-- Every clear stretch gets all the hooks that fit as you drew them.
-- If a hook fits in the longest, its row fills it from end to end, unless that would put the wall's
-  connectors two steps apart. That can only happen on a wall that's split by a narrow place.
-
-**Proved,** of the line: the turns that the picture is drawn through leave out only points that lie
-midway on a straight stroke. Writing them as SVG is only tested.
-
-**Proved,** of the grid: given the two walls that place it, both get the same gap, which is the smallest
-that's at least the margin. Choosing those walls, and that they have only three decimals, are only tested.
-
-**Proved,** of the marks: a row of the plan gives one place for each of its hooks, just past the hooks and
-connectors before it. Measuring from the other end, the units, and that the picture agrees are only tested.
+**Proved, of the grid, the marks and the picture:**
+- The two facing walls that place the grid get the same gap to a grid line, the smallest that's at least
+  the margin. Choosing those walls is only tested, and so is that lengths have three decimals at most,
+  which the proof relies on.
+- Each row gives one mark for each of its hooks, at that hook's place in the plan. The rest of `--marks`
+  is only tested: gathering a wall's rows, measuring from the other end, the units, the lengths and gaps
+  that it prints, and that the picture agrees.
+- The picture's strokes run from turn to turn of the checked line, and cut no corner.
 
 The proofs are about runs that finish. That every run does is only tested.
 
-**Only tested:** reading the two files, which corners get pieces, the pieces' paths, that the line
-follows the plan and stays on the floor, the chalk line and its numbers, the SVG and the
-schedule.
+**Only tested:** reading the two files, the straight walls and the other reasons for "can't skip", the
+chalk line and its numbers, which corners get pieces, the pieces' paths, that the line stays on the
+floor, writing the SVG, and the schedule.
 - Random repeats and rooms are made without the program's readers, which have to accept each good
   one and read it as it was meant. So it is with every line on a grid of 4 by 4 points, and every
   room within 4 by 4 squares. The bad ones among those have to be refused.
@@ -147,5 +145,5 @@ schedule.
   a measured room that's a million steps round, and one with over 5,000 skips.
 
 The corner search keeps only its most promising paths, so it may miss the closest likeness. How its
-pieces look is tested on one repeat. It takes under a second for a repeat that's up to 20 steps high,
-but can take a minute for one of 200.
+pieces look is tested on one repeat. It takes under a second for the repeats in examples/. A wide or
+sparse one can take several seconds at 20 steps high, and several minutes at 200.
