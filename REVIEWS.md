@@ -46,3 +46,45 @@ each is with examples/spiral.key and `--step 40 --margin 100 --marks`. Commas pa
    in src/corners.stet gives the same figures.
 6. **Without `--step`, only memory limits a room's size.** A square of 5,000,000 steps a side took 14 s
    and 5 GB. I didn't run it out of memory.
+
+## 2027-01-07, at fb882f7
+
+**No bug found.** I looked where the review above didn't. Its six gaps still stand.
+
+### What I tried
+- About 14,000 random repeats, up to 27 steps high, some drawn two or three times as large, in tangled
+  rooms with tight parts. Besides reading the line and the marks off each picture, I held the schedule's
+  repeats and connectors to them, and looked for **a hook that would have fitted**: a plain run with
+  enough empty floor in front of it. That flagged 18 runs, all with a bare U that's 9 steps high. In the
+  one that I looked at, the empty floor was a corner piece's.
+- **The ticket's promise about outlines with no `skip`.** About 9,000 of those runs, half of them with
+  `--step`, gave the same picture, schedule and marks as fa61458, byte for byte. Turning the room,
+  dividing every measurement by 1,000, or adding `--step 1` didn't change the layout either.
+- About 7,500 rooms with doorways and pilasters cut into a known straight room. The 6,000 that were drawn
+  got that room's border, schedule and marks. No doorway was ever named in a "can't skip".
+- Options in any order and spelling, given twice or with odd numbers, `-o` onto folders, devices and a
+  hard link, and odd file names. Latin-1, UTF-16, lone CRs, `3,620` and a no-break space are all refused,
+  and none is misread.
+- Dense repeats of 40 by 40, one of 50 spirals, and a round room of 24,000 walls, each in under 2 s. I
+  looked at nine pictures in a browser, for the corner pieces of other motifs.
+
+### For the owner to decide
+None of these gives a wrong border. Each is with examples/spiral.key, unless it says otherwise.
+
+1. **"Can't skip" doesn't always name the lowest line,** as the ticket and README.md say that it does.
+   `east 10, north 2, east 4 skip, south 2, east 26, north 30, west 10, north 3, west 1 skip, south 4,
+   west 29, south 29` names line 9. Even up that slot's returns, or widen it to 2, and line 3 is named.
+   While the slot makes the room too narrow, there's no border to judge the pilaster by. A test asks for
+   this, and it costs the user one more run.
+2. **A slight step in a wall can become a whole step in the border,** and `skip` can't smooth it, since
+   it has just one return. With `--step 40 --margin 100`, `east 2410, north 1830, west 1100, north 14,
+   west 1310, south 1844` gets a jog of 40 in the middle of a row of hooks. A step of 4 gets none. That
+   follows your rule for the grid. Should a painter be able to run straight past it?
+3. **A skipped pilaster may stand across the chalk line,** if it happens to fit under a hook. Take the
+   repeat with rows `+---+`, `|   |` and `+   +-+`. Then `east 10, north 1, east 1 skip, south 1, east 9,
+   north 20, west 20, south 20` passes, with `gap 0` and no word of the pilaster. One step to the west,
+   it's refused. The paint does clear it, and a test asks for this too.
+4. **The schedule's connectors are shorter than README.md suggests.** It calls the straight piece that
+   leads out the connector, and the spiral's is 4 steps long. In a square of 30, the schedule says "5 of
+   1 step", since it counts only what lies between one hook's last column and the next one's first. A
+   painter who lays out from the schedule has to know that. The marks aren't affected.
