@@ -12,13 +12,14 @@ import ./taped { Taped }
 const key = "+-+\n| |\n+ +-+\n"
 const spiral: Str = embed "../examples/spiral.key"
 const hook: Str = embed "../examples/hook.key"
+const twist: Str = embed "../examples/twist.key"
 const hall = "east 8\nnorth 5\nwest 8\nsouth 5\n"
 
 fn with_tool(scene: fn()) {
   scenarios.run(
     main,
     autostart: false,
-    files: [("key", key), ("spiral", spiral), ("hook", hook), ("hall", hall)],
+    files: [("key", key), ("spiral", spiral), ("hook", hook), ("twist", twist), ("hall", hall)],
     scene,
   )
 }
@@ -540,16 +541,37 @@ test "with no margin, the border still may not run through a pilaster" with scen
   })
 }
 
+// The twist's line goes round this pilaster, so only the chalk line would meet it.
+fn under_twist(depth: Text) -> CommandResult {
+  pilaster = "south {depth}, west 60 skip, north {depth}"
+  run_in("east 2410, north 1830, west 700, {pilaster}, west 1650, south 1830", "--step 40", "twist")
+}
+
+test "a pilaster may reach the chalk line but not cross it, even where there's no paint"
+    with scenarios {
+  with_tool(() => {
+    expect under_twist(each("15.001", "30")) == juts_out(5)
+    expect under_twist("15").stdout == """
+      line 1: east 2400, gap 15, hooks at 200 440 720 960 1200 1440 1720 1960
+      line 2: north 1800, gap 5, hooks at 240 520 800 1040 1320
+      line 3: west 2400, gap 15, hooks at 200 440 720 960 1200 1440 1720 1960
+      line 4: no side
+      line 5: no side
+      line 6: no side
+      line 7: no side
+      line 8: south 1800, gap 5, hooks at 240 520 800 1040 1320
+
+      """
+  })
+}
+
 // One arch has its legs in columns 9 and 11.
-test "a pilaster may be skipped if the line happens to go round it" with scenarios {
+test "with no gap, a pilaster can't be skipped even if it fits under a hook" with scenarios {
+  (before, options) = (each(9, 10), each("", "--step 1"))
   with_tool(() => {
     write_file("arch", "+---+\n|   |\n+   +-+\n")
-    rest = "north 1, east 1 skip, south 1"
-    plain = run_in("east 20, north 20, west 20, south 20", repeat: "arch")
-    clear = run_in("east 10, {rest}, east 9, north 20, west 20, south 20", repeat: "arch")
-    expect clear.stdout.lines().first() == plain.stdout.lines()[0]
-    expect run_in("east 9, {rest}, east 10, north 20, west 20, south 20", repeat: "arch")
-      == juts_out(3)
+    wall = "east {before}, north 1, east 1 skip, south 1, east {19 - before}"
+    expect run_in("{wall}, north 20, west 20, south 20", options, "arch") == juts_out(3)
   })
 }
 
