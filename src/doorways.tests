@@ -1,10 +1,11 @@
 // Rooms with skipped walls, and a slow model of the ticket's rules for them. It straightens a room
-// by leaving corners out, and tries each square of a border on the measured floor.
+// by leaving corners out, and tries each square that it keeps on the measured floor.
 import random
 import ./grid { Point }
 import ./outlines { Outline }
 import ./pictures { Paths }
 import ./room { Wall }
+import ./samples
 import ./taped { Taped }
 
 // `skipped` has the walls' line numbers, in order.
@@ -20,6 +21,23 @@ pub fn Skipping.random(take room: Taped, edit rng: random.Rng) -> Skipping {
   }
 
   skipping
+}
+
+// Cuts a few pilasters that are small enough to fit in a gap or under a hook, and skips just those.
+pub fn Skipping.with_pilasters(room: Taped, edit rng: random.Rng) -> Skipping {
+  size = room.step / 2
+  var corners = room.outline.walls.map(wall => wall.start)
+  for _ in 0..rng.between(1, 3) {
+    changed = samples.with_pilaster(corners, edit rng, size)
+    if outlines.judge(changed) != :walls_meet { corners = changed }
+  }
+
+  cut = Skipping { room: Taped { ..room, outline: Outline.walked(corners, edit rng) }, skipped: [] }
+  skipped = cut.lines().filter(line => {
+    cut.is_pilaster(line) and max(cut.wall(line).length, cut.wall(line, 1).length) <= size
+  })
+
+  Skipping { ..cut, skipped }
 }
 
 fn Skipping.lines(self) -> List<Int> { @room.outline.walls.map(wall => wall.line_number).sorted() }
@@ -42,6 +60,10 @@ fn Skipping.has_returns(self, line: Int) -> Bool {
   (before, after) = (@wall(line, -2), @wall(line, 2))
   [before, after].all(beyond => beyond.heading == @wall(line).heading)
     and (before.start.x == after.start.x or before.start.y == after.start.y)
+}
+
+fn Skipping.is_pilaster(self, line: Int) -> Bool {
+  @has_returns(line) and @wall(line).last_corner == :outside
 }
 
 fn Skipping.is_well_formed(self, line: Int) -> Bool {
@@ -101,30 +123,30 @@ fn Skipping.lowest_line_from(self, line: Int) -> Int {
   min(line, @lowest_line_from(@wall(line, 4).line_number))
 }
 
-// Reads a straight room's picture. Returns its squares' southwest corners on the measured floor.
-pub fn border_in(svg: Text, straight: Taped, corner: Point) -> List<Point> {
+// Takes a straight room's squares. Returns their southwest corners on the measured floor.
+pub fn on_floor(squares: [Point], straight: Taped, corner: Point) -> List<Point> {
   origin = straight.origin()
-  straight.read_picture(svg, []).line.map(square => Point {
+  squares.map(square => Point {
     x: corner.x + origin.x + square.x * straight.step,
     y: corner.y + origin.y + square.y * straight.step,
   })
 }
 
-pub fn Skipping.has_space_for(self, border: [Point]) -> Bool {
+pub fn Skipping.has_space_for(self, squares: [Point]) -> Bool {
   (floor, margin) = (@room.floor(), @room.margin)
-  border.all(at => {
+  squares.all(at => {
     taped.is_all_floor(floor, Point { x: at.x - margin, y: at.y - margin }, @room.step + 2 * margin)
   })
 }
 
-pub fn Skipping.first_in_the_way(self, border: [Point]) -> Int {
+pub fn Skipping.first_in_the_way(self, squares: [Point]) -> Int {
   (step, margin) = (@room.step, @room.margin)
-  for line in @skipped {
+  for line in @skipped.filter(line => @is_pilaster(line)) {
     block = outlines.bounds_of([-1, 0, 1, 2].map(onward => @wall(line, onward).start.scaled(2)))
-    for at in border {
+    for at in squares {
       across = max(block.low.x - (at.x + step), at.x - block.high.x)
       up = max(block.low.y - (at.y + step), at.y - block.high.y)
-      if @wall(line).last_corner == :outside and max(across, up) < margin { return line }
+      if max(across, up) < margin { return line }
     }
   }
 

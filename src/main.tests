@@ -2,7 +2,6 @@
 import random
 import server/scenarios { CommandResult, read_file, run_command, write_file }
 import ./doorways { Skipping }
-import ./grid { Point }
 import ./outlines { Outline }
 import ./pictures { Picture }
 import ./samples
@@ -625,11 +624,9 @@ fn expect_run_as_straight(room: Skipping, options: Text) {
   plain = run_in(straight.text(), "{options} -o plain.svg", "key")
 
   var failed = room.skipped.filter(line => not carried_out.skipped.has(line))
-  var border = List<Point>()
   if plain.exit_code == 0 {
-    border =
-      doorways.border_in(read_file("plain.svg") else panic("nothing was saved"), straight, corner)
-    if not room.has_space_for(border) { failed.push(carried_out.first_in_the_way(border)) }
+    kept = doorways.on_floor(straight.kept_squares().keys(), straight, corner)
+    if not room.has_space_for(kept) { failed.push(carried_out.first_in_the_way(kept)) }
   }
 
   if failed.min() is some(lowest) {
@@ -640,16 +637,20 @@ fn expect_run_as_straight(room: Skipping, options: Text) {
     expect ran == plain
   } else {
     expect ran == CommandResult { ..plain, stdout: room.marks(plain.stdout) }
+    picture = straight.read_picture(read_file("plain.svg") else panic("nothing was saved"), [])
+    border = doorways.on_floor(picture.line, straight, corner)
+    expect room.has_space_for(border)
     room.expect_picture(read_file("out.svg") else panic("nothing was saved"), border)
   }
 }
 
-fn expect_random_skips(seed: u64) {
+// Tries a measured room, and one that's in steps.
+fn expect_random_skips(seed: u64, has_small_pilasters: Bool = false) {
   var rng = random.new(seed)
   drawing = samples.random_drawing(edit rng, tallest: 2)
-  measured = Skipping.random(Taped.random(edit rng), edit rng)
+  measured = with_skips(Taped.random(edit rng), has_small_pilasters, edit rng)
   whole = Taped { outline: samples.random_room(edit rng), step: 2, margin: 0, thousandths: 1000 }
-  in_steps = Skipping.random(whole, edit rng)
+  in_steps = with_skips(whole, has_small_pilasters, edit rng)
   room = measured.room
   (step, margin) = (room.number(room.step), room.number(room.margin))
   with_tool(() => {
@@ -659,9 +660,24 @@ fn expect_random_skips(seed: u64) {
   })
 }
 
-test "a room with skips gets its straight room's border, if that keeps the margin" (seed: u64)
+fn with_skips(room: Taped, has_small_pilasters: Bool, edit rng: random.Rng) -> Skipping {
+  if has_small_pilasters { return Skipping.with_pilasters(room, edit rng) }
+  Skipping.random(room, edit rng)
+}
+
+test "a room with skips gets its straight room's border, if its squares keep the margin" (seed: u64)
     with scenarios {
   expect_random_skips(seed)
+}
+
+test "a small pilaster is skipped only if it's clear of all inside the chalk line" (seed: u64)
+    with scenarios {
+  expect_random_skips(seed, has_small_pilasters: true)
+}
+
+test "a pilaster that the paint goes round is named before a later one that it hits"
+    with scenarios {
+  expect_random_skips(17, has_small_pilasters: true)
 }
 
 test "a pilaster is named before a later skip that runs into a wall" with scenarios {

@@ -70,7 +70,29 @@ pub fn with_wall_pushed(corners: [Point], edit rng: random.Rng, deepest: Int) ->
   (first, last) =
     (from.moved(heading, before), from.moved(heading, rng.between(before + 1, length)))
   way = if rng.chance(0.5) { heading.left() } else { heading.right() }
-  depth = rng.between(1, deepest)
+  with_part_pushed(corners, index, first, last, way, rng.between(1, deepest))
+}
+
+// The pilaster is at most `size` wide and deep. The walls may then meet, or leave a narrow gap.
+pub fn with_pilaster(corners: [Point], edit rng: random.Rng, size: Int) -> List<Point> {
+  index = rng.below(corners.size)
+  wall = Outline.of(corners).walls[index]
+  if wall.length < 3 { return corners }
+
+  width = rng.between(1, min(size, wall.length - 2))
+  first = corners[index].moved(wall.heading, rng.between(1, wall.length - width - 1))
+  last = first.moved(wall.heading, width)
+  with_part_pushed(corners, index, first, last, wall.heading.left(), rng.between(1, size))
+}
+
+fn with_part_pushed(
+  corners: [Point],
+  index: Int,
+  first: Point,
+  last: Point,
+  way: Heading,
+  depth: Int,
+) -> List<Point> {
   pushed: List<Point> = [first, first.moved(way, depth), last.moved(way, depth), last]
   outlines.corners_of(outlines.walk_around(corners[..index + 1] + pushed + corners[index + 1..]))
 }
