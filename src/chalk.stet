@@ -1,9 +1,9 @@
 // Turns a measured outline into the chalk line, which is the room that the border is laid out in.
-import ./grid { Heading, Point }
+import ./grid { Area, Heading, Point }
 import ./measure { Scale }
 import ./room { Leg, Room, RoomError, Walk, Wall }
 import ./skips { Refusal, Straightened }
-import ./squares { KeptSquares, Run }
+import ./squares
 
 // A chalk line among its walls. Both are measured from the same point on the grid.
 pub type Site {
@@ -61,7 +61,7 @@ pub fn Site.check_skips(self, border: [Point]) {
 
 fn chalk_line(walk: Walk, scale: Scale) -> Room {
   walls = squares.align_with_grid(walk.walls, walk.walls, scale)
-  corners = join_corners(find_corners(KeptSquares(walls, scale)))
+  corners = join_corners(find_corners(squares.find_kept(walls, scale)))
 
   var legs = List<Leg>()
   for index, from in corners {
@@ -87,27 +87,30 @@ fn chalk_line(walk: Walk, scale: Scale) -> Room {
 
 // Returns the corners of the kept squares' outline, in any order. They're wherever a run starts or
 // ends in just one of two neighboring rows.
-fn find_corners(kept: KeptSquares) -> List<Point> {
-  var corners = List<Point>(), below = List<RunEnd>()
-  for y in kept.changing_rows() {
-    above = kept.in_row(y).flat_map(run => ends_of(run))
-    for ends in (below + above).sorted_by(end => end.x).chunks_by(end => end.x) {
-      if ends is [end] { corners.push(Point { x: end.x, y }) }
+fn find_corners(kept: [Area]) -> List<Point> {
+  var corners = List<Point>()
+  all_ends = kept.flat_map(area => ends_of(area)).sorted_by(end => (end.at.y, end.at.x))
+  for ends in all_ends.chunks_by(end => end.at) {
+    if ends is [end] { corners.push(end.at) }
 
-      // These two runs only meet at a point.
-      if ends is [one, other] and one != other { fail RoomError.no_chalk_line }
-    }
-
-    below = above
+    // These two runs only meet at a point.
+    if ends is [one, other] and one != other { fail RoomError.no_chalk_line }
   }
 
   corners
 }
 
-data RunEnd { x: Int, is_start: Bool }
+// A corner of a rectangle of kept squares.
+data RunEnd { at: Point, is_start: Bool }
 
-fn ends_of(run: Run) -> List<RunEnd> {
-  [RunEnd { x: run.start, is_start: true }, RunEnd { x: run.end, is_start: false }]
+fn ends_of(area: Area) -> List<RunEnd> {
+  var ends = List<RunEnd>()
+  for y in [area.low.y, area.high.y + 1] {
+    ends.push(RunEnd { at: Point { x: area.low.x, y }, is_start: true })
+    ends.push(RunEnd { at: Point { x: area.high.x + 1, y }, is_start: false })
+  }
+
+  ends
 }
 
 // Puts the corners in counterclockwise order. Along any grid line, one side joins the first corner

@@ -1,6 +1,6 @@
 // Lays the grid on a measured floor, and finds the squares that the border may use. A floor can
 // have billions of them, so they're handled a run at a time.
-import ./grid { Heading, Point }
+import ./grid { Area, Heading, Point }
 import ./measure { Scale }
 import ./room { Wall }
 
@@ -42,19 +42,40 @@ fn grid_line(first_wall: Int, second_wall: Int, scale: Scale) -> Int {
 }
 
 // The squares of a row from `start` up to `end`, which isn't one of them.
-pub data Run { start: Int, end: Int }
+data Run { start: Int, end: Int }
 
 // The squares that belong to a 2 by 2 block of usable ones. The walls are in order from the west.
-pub type KeptSquares { walls: List<Wall>, scale: Scale }
+type KeptSquares { walls: List<Wall>, scale: Scale }
 
-// Takes walls that are aligned with the grid.
-pub fn KeptSquares.new(walls: [Wall], scale: Scale) -> KeptSquares {
+// Takes walls that are aligned with the grid, and returns the kept squares in rectangles. No two of
+// those overlap, or lie side by side in a row.
+pub fn find_kept(walls: [Wall], scale: Scale) -> List<Area> {
+  kept = KeptSquares(walls, scale)
+
+  // A rectangle goes north for as long as the rows have the same run.
+  var areas = List<Area>(), first_rows = Map<Run, Int>()
+  for row in kept.changing_rows() {
+    going_on = Map.of(kept.in_row(row), run => (run, first_rows.get(run) else row))
+    for run, first_row in first_rows {
+      if going_on.has(run) { continue }
+
+      low = Point { x: run.start, y: first_row }
+      areas.push(Area { low, high: Point { x: run.end - 1, y: row - 1 } })
+    }
+
+    first_rows = going_on
+  }
+
+  areas
+}
+
+fn KeptSquares.new(walls: [Wall], scale: Scale) -> KeptSquares {
   // Where several walls begin equally far west, one that runs north or south has to come first.
   KeptSquares { walls: walls.sorted_by(wall => (wall.area().low.x, wall.heading.dy == 0)), scale }
 }
 
 // Returns a row's runs from west to east. No two of them touch.
-pub fn KeptSquares.in_row(self, row: Int) -> List<Run> {
+fn KeptSquares.in_row(self, row: Int) -> List<Run> {
   var merged = List<Run>()
   for run in (@blocks_from(row - 1) + @blocks_from(row)).sorted_by(run => run.start) {
     if edit merged.last() is some(last) and run.start <= last.end {
@@ -95,7 +116,7 @@ fn KeptSquares.blocks_from(self, row: Int) -> List<Run> {
 }
 
 // Returns the rows that may differ from the one to their south, in order.
-pub fn KeptSquares.changing_rows(self) -> List<Int> {
+fn KeptSquares.changing_rows(self) -> List<Int> {
   Scale { step, margin } = @scale
 
   // Each corner ends the usable rows to its south, and lets those to its north begin. A block

@@ -45,4 +45,13 @@ test "the squares that are kept are the model's, and every change of row is know
   }
 
   expect found == room.kept_squares()
+
+  var covered = List<Point>()
+  for area in find_kept(walls, scale) {
+    for x in area.low.x..=area.high.x {
+      for y in area.low.y..=area.high.y { covered.push(Point { x: origin.x + x, y: origin.y + y }) }
+    }
+  }
+
+  expect Set.of(covered) == found and covered.size == found.size
 }
