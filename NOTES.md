@@ -1,11 +1,7 @@
 # Notes
 
 ## Open questions about the spec
-- **What if a skipped pilaster stands in the border's way?** Running straight past it would break rule 5
-  or 7, which the ticket doesn't lift. So it's "can't skip" if a square of the border would be on the
-  pilaster, or nearer to it than the margin. Without `--step`, that's nearly every pilaster.
-- **May two doorways that meet in a corner both be skipped?** If a return of each is the wall beyond the
-  other, their two straight walls would cross. Here both are "can't skip", though either alone is fine.
+None.
 
 ## Rules that must always hold
 1. The border is one closed line, and it never touches itself.
@@ -16,6 +12,7 @@
 6. A corner piece carries the line on from one wall's repeats to the next wall's.
 7. No square of the border is nearer to any measured wall than the margin.
 8. The marks are true: each hook of a wall's repeats is listed once, just where the picture has it.
+9. No square inside the chalk line is under a skipped pilaster, or nearer to one than the margin.
 
 With `--step`, the chalk line is the room in rules 1 to 6 and in the rules of the layout below, and its
 sides are the walls. A skipped wall, its two returns and the two walls beyond them count as one straight

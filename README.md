@@ -69,9 +69,10 @@ its walls that are neither skipped nor returns, and in the marks the others say 
 still shows every wall. If a wall was measured in parts, `skip` on any part skips all of it.
 
 A skip that can't be carried out exits with 1, and "can't skip" gives the lowest such wall's line and the
-reason. That includes a straight wall that would run into another, and a pilaster that the border would
-run into or come within the margin of. With a gap of 115 and a margin of 100, a pilaster may jut out by
-15. Without `--step` there's no gap, so a pilaster can hardly ever be skipped.
+reason. That includes a straight wall that would run into another, and two doorways that share a return
+in a corner. Whatever the repeat, it also includes a pilaster that stands on any square inside the chalk
+line, or is nearer to one than the margin. With a gap of 115 and a margin of 100, a pilaster may jut out
+by 15. Without `--step` there's no gap, so no pilaster can be skipped.
 
 ## The marks
 `--marks` prints where each hook begins, in place of the picture, which `-o` still saves.
@@ -93,8 +94,9 @@ breaks its rule.
 - The border is one closed line that never touches itself. That it always passes is only tested.
 - With `--step`, no square of the border is nearer to a measured wall than the margin. That it always
   passes is only tested, and so are reading the walls and moving them onto the grid.
-- No square of the border is on a skipped pilaster, or nearer to it than the margin. Finding the
-  pilasters in the outline is only tested.
+- With `--step`, no square inside the chalk line is under a skipped pilaster, or nearer to one than the
+  margin. Finding those squares and the pilasters is only tested, and so is that every pilaster is
+  refused without `--step`.
 
 **Proved, of the plan.** The program first plans each wall's corner pieces and its *rows* of hooks, and
 then draws the line. That the line follows the plan is only tested. A wall here is one that the border
@@ -137,8 +139,8 @@ floor, writing the SVG, and the schedule.
 - src/taped.tests works out the grid and the chalk line of random measured rooms, square by square,
   with margins of up to two steps. The picture, the schedule and the marks are held to that.
 - src/doorways.tests skips walls of random rooms. Each has to get the border, the schedule and the marks
-  of its straight room, unless that border would leave the measured floor or break the margin. A refusal
-  has to name the lowest skip that fails.
+  of its straight room, unless a square that it keeps is off the measured floor or breaks the margin.
+  A refusal has to name the lowest skip that fails.
 - The random repeats are at most 6 steps wide and 4 high. For larger repeats, and for thousands of
   walls, test/large.py checks only that the line is closed, apart and on the floor, and that the
   schedule has its length and a piece at every corner, and as many repeats as the marks. It also tries

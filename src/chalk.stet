@@ -2,7 +2,7 @@
 import ./grid { Area, Heading, Point }
 import ./measure { Scale }
 import ./room { Leg, Room, RoomError, Walk, Wall }
-import ./skips { Refusal, Straightened }
+import ./skips { Refusal }
 import ./squares
 
 // A chalk line among its walls. Both are measured from the same point on the grid.
@@ -10,14 +10,16 @@ pub type Site {
   pub readonly room: Room,         // the chalk line, in steps, whose walls are its sides
   pub readonly walls: List<Wall>,  // the measured walls, in ticks
   pub readonly scale: Scale,
-  refused: Refusal?,  // a skip that wasn't carried out, which `check_skips` has yet to report
 }
 
 // The straight walls of a room that's given in steps are their own chalk line.
 pub fn Site.in_steps(outline: Str) -> Site {
   walk = Walk.parse_in_steps(outline)
-  straight = straighten(walk)
+  straight = skips.straighten(walk)
   room = Room.of(straight.walk) catch e { fail blame(straight.refusal, e) }
+  if skips.lowest_refusal_in_steps(straight.refusal, walk.walls) is some(refusal) {
+    fail RoomError.bad_skip(refusal)
+  }
 
   step = measure.ticks_per_unit
   walls = walk.walls.map(wall => Wall {
@@ -26,25 +28,24 @@ pub fn Site.in_steps(outline: Str) -> Site {
     length: wall.length * step,
   })
 
-  Site { room, walls, scale: Scale { step, margin: 0 }, refused: straight.refusal }
+  Site { room, walls, scale: Scale { step, margin: 0 } }
 }
 
 pub fn Site.measured(outline: Str, scale: Scale) -> Site {
   walk = Walk.parse_measured(outline, scale.step)
-  straight = straighten(walk)
-  room = chalk_line(straight.walk, scale) catch e { fail blame(straight.refusal, e) }
-  walls = squares.align_with_grid(walk.walls, straight.walk.walls, scale)
-  Site { room, walls, scale, refused: straight.refusal }
-}
-
-// A refusal has to wait for the border if a pilaster on a lower line may turn out to be in its way.
-fn straighten(walk: Walk) -> Straightened {
   straight = skips.straighten(walk)
-  if straight.refusal is some(refusal) and refusal.is_final(walk.walls) {
+  walls = squares.align_with_grid(walk.walls, straight.walk.walls, scale)
+  straight_walls = squares.align_with_grid(straight.walk.walls, straight.walk.walls, scale)
+  kept = squares.find_kept(straight_walls, scale)
+  room = chalk_line(kept, straight_walls, scale, walk.is_clockwise) catch e {
+    fail blame(straight.refusal, e)
+  }
+
+  if skips.lowest_refusal(straight.refusal, kept, walls, scale) is some(refusal) {
     fail RoomError.bad_skip(refusal)
   }
 
-  straight
+  Site { room, walls, scale }
 }
 
 // A room may be too narrow just because a skip was refused.
@@ -52,16 +53,8 @@ fn blame(refused: Refusal?, too_narrow: RoomError) -> RoomError {
   if refused is some(refusal) { :bad_skip(refusal) } else { too_narrow }
 }
 
-// Fails unless every skip was carried out, and the border's squares are clear of what was skipped.
-pub fn Site.check_skips(self, border: [Point]) {
-  if skips.lowest_refusal(@refused, border, @walls, @scale) is some(refusal) {
-    fail RoomError.bad_skip(refusal)
-  }
-}
-
-fn chalk_line(walk: Walk, scale: Scale) -> Room {
-  walls = squares.align_with_grid(walk.walls, walk.walls, scale)
-  corners = join_corners(find_corners(squares.find_kept(walls, scale)))
+fn chalk_line(kept: [Area], walls: [Wall], scale: Scale, is_clockwise: Bool) -> Room {
+  corners = join_corners(find_corners(kept))
 
   var legs = List<Leg>()
   for index, from in corners {
@@ -74,13 +67,10 @@ fn chalk_line(walk: Walk, scale: Scale) -> Room {
   }
 
   // The layout breaks ties by the walls' order, so the sides begin where the walls do.
-  first = legs.find_min_by(leg => if walk.is_clockwise {
-    -leg.line_number
-  } else {
-    leg.line_number
-  }) else panic("a chalk line has sides")
+  first = legs.find_min_by(leg => if is_clockwise { -leg.line_number } else { leg.line_number })
+    else panic("a chalk line has sides")
 
-  Room(corners[first], legs[first..] + legs[..first], walk.is_clockwise) catch _ {
+  Room(corners[first], legs[first..] + legs[..first], is_clockwise) catch _ {
     fail RoomError.no_chalk_line
   }
 }

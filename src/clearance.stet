@@ -1,4 +1,5 @@
-// Checks a finished border against the measured walls, whatever the chalk line and the layout did.
+// Checks a finished border against the measured walls, whatever the chalk line and the layout did,
+// and the squares inside the chalk line against the skipped pilasters.
 import ./grid { Area, Point }
 import ./measure { Scale }
 import ./room { Wall }
@@ -25,7 +26,19 @@ spec fn is_clear(squares: [Point], walls: [Wall], scale: Scale) -> Bool {
 pub fn keeps_margin(squares: [Point], walls: [Wall], scale: Scale) -> Bool {
   claim result == is_clear(squares, walls, scale)
 
-  find_too_near(squares, walls.map(wall => wall.area()), scale) is none
+  zones = walls.map(wall => squares_too_near(wall.area(), scale))
+  var done = 0
+  while done < squares.size {
+    invariant every i in 0..done {
+      every zone in zones { not zone.has(squares[i]) }
+    }
+
+    end = min(done + batch_size, squares.size)
+    if not avoids(squares[done..end], zones) { return false }
+    done = end
+  }
+
+  true
 }
 
 // Some of a solid block reaches inside the square, once that's grown by the margin.
@@ -36,29 +49,35 @@ spec fn crowds(block: Area, square: Point, scale: Scale) -> Bool {
     and block.low.y < (square.y + 1) * scale.step + scale.margin
 }
 
-// Takes blocks in ticks. Returns the position of the first that any square is on, or too near.
-pub fn find_too_near(squares: [Point], blocks: [Area], scale: Scale) -> Int? {
+spec fn is_in_the_way(block: Area, kept: [Area], scale: Scale) -> Bool {
+  any area in kept {
+    any square: Point { area.has(square) and crowds(block, square, scale) }
+  }
+}
+
+// Takes rectangles of squares, and blocks in ticks. Returns the position of the first block that's
+// on any of the squares, or too near one.
+pub fn find_too_near(kept: [Area], blocks: [Area], scale: Scale) -> Int? {
   claim if result is some(index) {
-    0 <= index < blocks.size and any square in squares { crowds(blocks[index], square, scale) }
+    0 <= index < blocks.size and is_in_the_way(blocks[index], kept, scale)
   }
 
   claim every index in 0..(result else blocks.size) {
-    every square in squares { not crowds(blocks[index], square, scale) }
+    not is_in_the_way(blocks[index], kept, scale)
   }
 
-  zones = blocks.map(block => squares_too_near(block, scale))
-  var clear = zones.size, done = 0
-  while done < squares.size {
-    invariant every i in 0..done {
-      every index in 0..clear { not zones[index].has(squares[i]) }
-    }
+  blocks.find_where(block => reaches(block, kept, scale))
+}
 
-    end = min(done + batch_size, squares.size)
-    if find_entered(squares[done..end], zones[..clear]) is some(index) { clear = index }
-    done = end
-  }
+fn reaches(block: Area, kept: [Area], scale: Scale) -> Bool {
+  claim result == is_in_the_way(block, kept, scale)
 
-  if clear < zones.size { clear } else { none }
+  zone = squares_too_near(block, scale)
+  kept.any(area => {
+    // If the two share any square, they share this one.
+    square = Point { x: max(area.low.x, zone.low.x), y: max(area.low.y, zone.low.y) }
+    area.has(square) and zone.has(square)
+  })
 }
 
 fn squares_too_near(area: Area, scale: Scale) -> Area {
@@ -82,15 +101,10 @@ fn places_too_near(low: Int, high: Int, scale: Scale) -> (Int, Int) {
   ((low - scale.margin).floor_div(scale.step), (high + scale.margin).ceil_div(scale.step) - 1)
 }
 
-// Returns the position of the first zone that has any of these squares.
-fn find_entered(batch: [Point], zones: [Area]) -> Int? {
+fn avoids(batch: [Point], zones: [Area]) -> Bool {
   require not batch.is_empty()
-  claim if result is some(index) {
-    0 <= index < zones.size and any square in batch { zones[index].has(square) }
-  }
-
-  claim every index in 0..(result else zones.size) {
-    every square in batch { not zones[index].has(square) }
+  claim result == every square in batch {
+    every zone in zones { not zone.has(square) }
   }
 
   var bounds = Area.between(batch[0], batch[0])
@@ -100,7 +114,7 @@ fn find_entered(batch: [Point], zones: [Area]) -> Int? {
     bounds = bounds.including(square)
   }
 
-  zones.find_where(zone => zone.overlaps(bounds) and batch.any(square => zone.has(square)))
+  not zones.any(zone => zone.overlaps(bounds) and batch.any(square => zone.has(square)))
 }
 
 test "a square may be just the margin from a wall, and no nearer" {
@@ -120,9 +134,9 @@ test "a square may be just the margin from a wall, and no nearer" {
   expect not keeps_margin(squares, [wall], Scale { step: 10, margin: 26 })
 }
 
-test "the first block that's too near is found, whichever the line reaches first" {
+test "the first block that's too near is found, wherever it is among the squares" {
   scale = Scale { step: 10, margin: 0 }
-  squares = List.filled_by(600, x => Point { x, y: 0 })
+  squares = [0, 300].map(x => Area.between(Point { x, y: 0 }, Point { x: x + 299, y: 0 }))
   beside = Area.between(Point { x: 0, y: 10 }, Point { x: 6000, y: 20 })
 
   // Each of these covers just one square, so none of its edges reaches inside any.

@@ -10,7 +10,6 @@ import ./layout
 import ./marks
 import ./measure { Measurement, Scale }
 import ./repeat { Repeat }
-import ./room { RoomError }
 import ./schedule
 import ./svg
 
@@ -51,17 +50,16 @@ fn read_site(outline: Str, options: Options) -> Site {
   Site.measured(outline, Scale { step: step.ticks, margin: options.margin?.ticks else 0 })
 }
 
-fn bad_room(error: RoomError) -> Failure { :bad_input("in the room, {error.message()}") }
-
 fn run(options: Options) {
   drawing = read_input(options.repeat, options.out)
   outline = read_input(options.room, options.out)
   repeat = Repeat.parse(drawing) catch e { fail Failure.bad_input("in the repeat, {e.message()}") }
-  site = read_site(outline, options) catch e { fail bad_room(e) }
+  site = read_site(outline, options) catch e {
+    fail Failure.bad_input("in the room, {e.message()}")
+  }
 
   sides = layout.plan(site.room, repeat, corners.find_pieces(repeat))
   line = border.trace_line(sides, repeat)
-  site.check_skips(line.points) catch e { fail bad_room(e) }
   if options.step is not none and not clearance.keeps_margin(line.points, site.walls, site.scale) {
     panic("the border is too near a wall")
   }

@@ -507,7 +507,7 @@ fn lacks_returns(line_number: Int) -> CommandResult {
 fn juts_out(line_number: Int) -> CommandResult {
   refused(
     1,
-    "in the room, line {line_number}: can't skip this wall: it juts out so far that the border "
+    "in the room, line {line_number}: can't skip this wall: it juts out so far that the chalk line "
       + "would run into it, or come within the margin",
   )
 }

@@ -1,6 +1,6 @@
 // Runs straight past the doorways and pilasters that the outline says to skip.
 import ./clearance
-import ./grid { Area, Point }
+import ./grid { Area }
 import ./measure { Scale }
 import ./room { Leg, Walk, Wall }
 
@@ -9,7 +9,7 @@ pub table Problem  | message: Str {
   neighbor_skipped | "one of its returns, or a wall just beyond them, is skipped too"
   shares_return    | "a wall just beyond its returns is a return of another skipped wall"
   meets_wall       | "the straight wall would run into another"
-  in_the_way       | "it juts out so far that the border would run into it, or come within the margin"
+  in_the_way       | "it juts out so far that the chalk line would run into it, or come within the margin"
 }
 
 pub data Refusal { line_number: Int, problem: Problem }
@@ -62,23 +62,20 @@ fn refuse(
   skips.retain(skip => not has_problem(skip))
 }
 
-// A skipped pilaster is still there, so the border has to stay off it and keep the margin. Returns
-// the lowest skip whose pilaster is in the border's way, unless a lower one was already refused.
-pub fn lowest_refusal(
-  refused: Refusal?,
-  border: [Point],
-  measured: [Wall],
-  scale: Scale,
-) -> Refusal? {
+// A skipped pilaster is still there, so the kept squares have to stay off it and keep the margin.
+// Returns the lowest skip whose pilaster is in their way, unless a lower one was already refused.
+pub fn lowest_refusal(refused: Refusal?, kept: [Area], measured: [Wall], scale: Scale) -> Refusal? {
   pilasters = pilasters_before(refused, measured)
-  index = clearance.find_too_near(border, pilasters.map(skip => skip.footprint()), scale)
+  index = clearance.find_too_near(kept, pilasters.map(skip => skip.footprint()), scale)
     else return refused
   Refusal { line_number: pilasters[index].wall.line_number, problem: :in_the_way }
 }
 
-// Whether a refusal is the lowest, wherever the border goes.
-pub fn Refusal.is_final(self, measured: [Wall]) -> Bool {
-  pilasters_before(self, measured).is_empty()
+// A room that's given in steps has no gap, so every pilaster is in the way.
+pub fn lowest_refusal_in_steps(refused: Refusal?, measured: [Wall]) -> Refusal? {
+  pilasters = pilasters_before(refused, measured)
+  first = pilasters.first() else return refused
+  Refusal { line_number: first.wall.line_number, problem: :in_the_way }
 }
 
 fn pilasters_before(refused: Refusal?, measured: [Wall]) -> List<Skip> {
