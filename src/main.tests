@@ -512,6 +512,15 @@ fn juts_out(line_number: Int) -> CommandResult {
   )
 }
 
+test "a room in steps that's over a million steps round is refused" with scenarios {
+  length = each("499971", "2000000000", "3000000000")
+  with_tool(() => {
+    // The bad skip would be reported at once, so a lost limit can't use up the tests' memory.
+    ran = run_in("east {length}, north 30 skip, west {length}, south 30")
+    expect ran.exit_code == 1 and ran.stdout == "" and ran.stderr.contains("too long")
+  })
+}
+
 test "a wall can't be skipped between unequal returns, or with none" with scenarios {
   with_tool(() => {
     doorway = "east 1012, south 115, east 826 skip, north 120, east 2694"

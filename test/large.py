@@ -91,10 +91,21 @@ def check_on_floor(squares, floor):
         assert bisect.bisect(walls_in_row[y], x + 0.5) % 2 == 1, "the line leaves the floor"
 
 
-def check(name, repeat, room, corners, options=()):
+def write_inputs(repeat, room):
     for path, text in [("repeat", repeat), ("room", room)]:
         with open(path, "w") as file:
             file.write(text)
+
+
+def check_too_long(room):
+    write_inputs(spiral(4), room)
+    result = subprocess.run([os.environ["PROGRAM"], "repeat", "room"], capture_output=True, text=True)
+    assert result.returncode == 1, f"it exited with {result.returncode}"
+    assert result.stdout == "" and "too long" in result.stderr
+
+
+def check(name, repeat, room, corners, options=()):
+    write_inputs(repeat, room)
 
     started = time.monotonic()
     command = [os.environ["PROGRAM"], "repeat", "room", *options]
@@ -114,6 +125,9 @@ def check(name, repeat, room, corners, options=()):
     assert f"\n{hooks:,} repeats," in result.stderr, "the marks miss a hook"
 
 
+check_too_long(rectangle(499_971, 30))
+check_too_long(rectangle(2_000_000_000, 30))
+check("a million steps round, in steps", spiral(4), rectangle(499_970, 30), corners=4)
 check("long walls", spiral(4), rectangle(50_000, 30_001), corners=4)
 check("many walls", spiral(4), gallery(1000), corners=4004)
 check("a large repeat", spiral(30), rectangle(200, 170), corners=4)
