@@ -23,8 +23,8 @@ wall, but the floor in rule 5 and the walls in rule 7 are still the ones that we
   squares beside the wall.
 - The repeat reads left to right on the south wall, whichever way the outline was walked.
 - Lines of the outline that go the same way in a row are one wall, as are the last and the first.
-- Without `--step`, a wall's length is a whole number below 2^31. Memory runs out long before that, at
-  about 50 bytes for each step of the line.
+- Without `--step`, a length of 2^31 or more is a mistake in its line. That's "too long" too, but it names
+  the line, and doesn't wait to see whether the outline closes.
 - Without `--step`, a room with a part that's one step wide is refused, and the message names the walls.
 - The line runs plain wherever hooks would meet the far side. Such a plain run isn't a connector.
 - A repeat that's drawn with no connector gets one of a single step.
@@ -55,8 +55,8 @@ wall, but the floor in rule 5 and the walls in rule 7 are still the ones that we
   So a shallow post in a corner may give its number to the side that runs along the main wall.
 - A side takes the number of the nearest wall that it stands off, or the first listed of those. Between
   equally long sides, those numbers say which is listed first.
-- A measured outline that doesn't close, or runs into itself, is reported as that, even if it's also more
-  than 1,000,000 steps round.
+- An outline that doesn't close, or runs into itself, is reported as that, even if it's also more than
+  1,000,000 steps round.
 - A step or a margin above 10^14 is a bad option, and an outline that's more than that round is "too long".
 - "Too long" goes by the outline as measured, and is reported before "can't skip". Whether a room is too
   narrow goes by its straight walls, and is reported only if no skip is known to be at fault.

@@ -31,7 +31,9 @@ The straight piece that leads in or out is the *connector*, which may be stretch
 
 ## The room
 Walk around it in either direction, and give each wall's heading and its length in grid steps. If you
-paint on a 5 cm grid, a wall of 3 m is 60 steps. In both files, `#` starts a comment.
+paint on a 5 cm grid, a wall of 3 m is 60 steps. In both files, `#` starts a comment. With or without
+`--step`, an outline that's more than 1,000,000 steps round is refused as too long, since its units are
+probably mixed.
 
     east 60
     north 30
@@ -43,8 +45,7 @@ paint on a 5 cm grid, a wall of 3 m is 60 steps. In both files, `#` starts a com
 ## Measuring with a tape
 With `--step S`, the outline's lengths are in any unit you like, and S is the side of a grid square in
 that unit. `--margin M` keeps the border's squares at least that far from every wall. These numbers may
-have three decimals, as in `0.125`, and are worked with exactly. An outline that's more than 1,000,000
-steps round is refused as too long, since its units are probably mixed.
+have three decimals, as in `0.125`, and are worked with exactly.
 
 One grid covers the room, with equal gaps at the longest walls that face opposite ways. The *chalk line*
 goes around the squares that keep the margin, and passes by any recess that two of them don't fit across.
@@ -144,7 +145,7 @@ floor, writing the SVG, and the schedule.
 - The random repeats are at most 6 steps wide and 4 high. For larger repeats, and for thousands of
   walls, test/large.py checks only that the line is closed, apart and on the floor, and that the
   schedule has its length and a piece at every corner, and as many repeats as the marks. It also tries
-  a measured room that's a million steps round, and one with over 5,000 skips.
+  rooms that are a million steps round, in steps and measured, and one with over 5,000 skips.
 
 The corner search keeps only its most promising paths, so it may miss the closest likeness. How its
 pieces look is tested on one repeat. It takes under a second for the repeats in examples/. A wide or

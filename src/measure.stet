@@ -28,7 +28,7 @@ pub fn parse(number: Str) -> Ticks {
   Ticks.of(ticks) else fail NumberError.too_large
 }
 
-fn are_digits(text: Str) -> Bool {
+pub fn are_digits(text: Str) -> Bool {
   not text.is_empty() and text.bytes.all(byte => byte.is_digit())
 }
 

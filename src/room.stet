@@ -4,7 +4,7 @@ import ./grid { Area, Heading, Point, find_overlap }
 import ./measure { Step }
 import ./skips { Refusal }
 
-const max_steps_round = 1_000_000  // A measured outline that's longer probably mixes units.
+const max_steps_round = 1_000_000  // An outline that's longer probably mixes units.
 
 // A corner of the room itself is an inside corner. One that juts into the room is an outside
 // corner.
@@ -32,13 +32,15 @@ pub type Room { pub readonly walls: List<Wall>, pub readonly is_clockwise: Bool 
 
 pub type RoomError =
   | bad_wall(line_number: Int)
+  | wall_too_long(line_number: Int)
   | no_walls
   | not_closed(gap: Point)
   | walls_meet(first_line: Int, second_line: Int)
+  | too_many_steps
   | too_narrow(first_line: Int, second_line: Int)
   | bad_measured_wall(line_number: Int)
   | measured_not_closed(gap: Point)
-  | too_many_steps
+  | too_many_measured_steps
   | too_many_ticks
   | no_chalk_line
   | bad_skip(Refusal)
@@ -47,17 +49,23 @@ pub fn RoomError.message(self) -> Text {
   match self {
     :bad_wall(line_number) =>
       "line {line_number}: expected north, south, east or west, and then a whole number of steps "
-        + "from 1 to {i32.max_value()}"
+        + "above 0"
+    :wall_too_long(line_number) =>
+      "line {line_number}: this wall is too long, since the whole outline may be at most "
+        + "{max_steps_round.with_commas()} steps round"
     :no_walls => "there are no walls"
     :not_closed(gap) => describe_miss(gap, steps => steps.with_noun("step", "steps"))
     :walls_meet(first, second) => "the walls on lines {first} and {second} run into each other"
+    :too_many_steps =>
+      "the outline is too long, at more than {max_steps_round.with_commas()} steps round, so check "
+        + "that its lengths are in grid steps"
     :too_narrow(first, second) =>
       "the walls on lines {first} and {second} are one step apart, so the line would touch itself"
     :bad_measured_wall(line_number) =>
       "line {line_number}: expected north, south, east or west, and then a length above 0 with "
         + "three decimals at most"
     :measured_not_closed(gap) => describe_miss(gap, ticks => measure.describe(ticks))
-    :too_many_steps =>
+    :too_many_measured_steps =>
       "the outline is too long, at more than {max_steps_round.with_commas()} steps round, so check "
         + "that it's in the same unit as --step"
     :too_many_ticks =>
@@ -87,7 +95,9 @@ pub fn Walk.parse_in_steps(outline: Str) -> Walk {
   legs = parse_legs(outline, parse_leg_in_steps)
   if find_miss(legs) is some(gap) { fail RoomError.not_closed(gap) }
 
-  Walk.of(legs)
+  walk = Walk.of(legs)
+  if legs.sum(leg => leg.length) > max_steps_round { fail RoomError.too_many_steps }
+  walk
 }
 
 // The walls' positions and lengths are in ticks.
@@ -104,7 +114,7 @@ pub fn Walk.parse_measured(outline: Str, step: Step) -> Walk {
   if find_miss(legs) is some(gap) { fail RoomError.measured_not_closed(gap) }
 
   walk = Walk.of(legs)
-  if ticks_round.ceil_div(step) > max_steps_round { fail RoomError.too_many_steps }
+  if ticks_round.ceil_div(step) > max_steps_round { fail RoomError.too_many_measured_steps }
   walk
 }
 
@@ -179,10 +189,12 @@ fn split_leg(text: Str) -> (Heading, Str, Bool)? {
 
 fn parse_leg_in_steps(text: Str, line_number: Int) -> Leg {
   (heading, number, is_skipped) = split_leg(text) else fail RoomError.bad_wall(line_number)
-  length = number.parse_digits(10) else fail RoomError.bad_wall(line_number)
+  if not measure.are_digits(number) { fail RoomError.bad_wall(line_number) }
 
   // With 32-bit lengths, no position in the room can overflow.
-  if not 1 <= length <= i32.max_value() { fail RoomError.bad_wall(line_number) }
+  length = number.parse_digits(10) else fail RoomError.wall_too_long(line_number)
+  if length > i32.max_value() { fail RoomError.wall_too_long(line_number) }
+  if length == 0 { fail RoomError.bad_wall(line_number) }
   Leg { line_number, heading, length, is_skipped }
 }
 

@@ -33,8 +33,21 @@ test "a wall may be given in parts, among comments and blank lines" {
 }
 
 test "a wall needs a direction and a length" {
-  line = each("east", "up 3", "east 0", "east -3", "east 2.5", "east 3 4", "east 2147483648")
+  line = each("east", "up 3", "east 0", "east -3", "east 2.5", "east 3 4")
   expect Room.parse("north 1\n{line}") fails RoomError.bad_wall(2)
+}
+
+test "a length in steps that's too large to add up is refused at its line" {
+  length = each("2147483648", "9".repeat(30))
+  expect refusal("north 1\neast {length}")
+    == "line 2: this wall is too long, since the whole outline may be at most 1,000,000 steps round"
+}
+
+test "an outline may be a million steps round, and no more" {
+  expect refusal("east 499970\nnorth 30\nwest 499970\nsouth 30") == "accepted"
+  expect refusal("east 499971\nnorth 30\nwest 499971\nsouth 30")
+    == "the outline is too long, at more than 1,000,000 steps round, so check that its lengths are "
+      + "in grid steps"
 }
 
 test "an outline has to close" {
