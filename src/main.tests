@@ -243,11 +243,43 @@ test "a room may not fall apart at a doorway" with scenarios {
         south 2000
         """,
     )
-    expect run_command("spiral room --step 50 --margin 100 --marks") == refused(
-      1,
-      "in the room, the floor is too narrow: inside the margin, it has to be in one "
-        + "piece that's at least two steps wide throughout",
-    )
+
+    // The two halves are equally large, so the one with line 1 counts as the largest.
+    expect run_command("spiral room --step 50 --margin 100 --marks") == cut_off(4)
+  })
+}
+
+const too_narrow = "the floor is too narrow: inside the margin, it has to be in one piece that's at least two steps wide throughout"
+
+fn cut_off(line_number: Int) -> CommandResult {
+  refused(1, "in the room, line {line_number}: {too_narrow}, but the part by this wall is cut off")
+}
+
+test "a cupboard that's cut off is named by its lowest line" with scenarios {
+  with_tool(() => {
+    cupboard = "north 115, east 200, north 900, west 650, south 900, east 200, south 115"
+    outline = "east 3000, north 2000, west 1000, {cupboard}, west 1750, south 2000"
+    expect run_in(outline, tape) == cut_off(5)
+  })
+}
+
+test "a neck is named by a wall beside it, and a floor with nothing kept by none" with scenarios {
+  with_tool(() => {
+    outline = "east 4, north 3, east 3, north 4, west 4, south 3, west 3, south 4"
+    expect run_in(outline, "--step 1")
+      == refused(1, "in the room, line 2: {too_narrow}, but it narrows by this wall")
+    expect run_in(outline, "--step 1 --margin 2") == refused(1, "in the room, {too_narrow}")
+  })
+}
+
+test "a line that can't be read is told that skip may follow" with scenarios {
+  options = each("", tape)
+  with_tool(() => {
+    doorway = "east 1012, south 115, east 826 skipp, north 115, east 2694"
+    ran = run_in("{doorway}, north 3508, west 4532, south 3508", options)
+    expect ran.exit_code == 1 and ran.stdout == ""
+    expect ran.stderr.contains("line 3: expected north, south, east or west, and then a ")
+    expect ran.stderr.ends_with(`, which "skip" may follow` + "\n")
   })
 }
 
