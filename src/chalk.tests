@@ -10,12 +10,42 @@ fn summary(outline: Text, step: Int, margin: Int = 0) -> Text {
   site.room.walls.map(side => "{side.line_number}: {side.heading.name} {side.length}").join(", ")
 }
 
+fn expect_too_narrow(room: Taped) {
+  _ = Site.measured(room.text(), room.scale()) catch e {
+    (message, lines) = (e.message(), room.lines_to_blame())
+    expect message.contains("too narrow")
+    expect message.count("line") == min(lines.size, 1)
+    expect lines.is_empty() or lines.any(line => message.starts_with("line {line}: "))
+    return
+  }
+
+  panic("the room was accepted")
+}
+
+// Such rooms have many small pieces, which are often equally large or meet at a corner.
+test "a tangled room that's too narrow names the line that the model does" (seed: u64) {
+  var rng = random.new(seed)
+  var corners =
+    samples.rectangle(rng.between(2, 9), rng.between(2, 9)).walls.map(wall => wall.start)
+  for _ in 0..30 {
+    changed = samples.with_wall_pushed(corners, edit rng, deepest: 4)
+    if outlines.judge(changed) == :walls_meet or not outlines.is_counterclockwise(changed) {
+      continue
+    }
+
+    corners = changed
+    outline = Outline.walked(corners, edit rng)
+    room = Taped { outline, step: 2, margin: [0, 0, 2][rng.below(3)], thousandths: 1000 }
+    if room.chalk_line() is none { expect_too_narrow(room) }
+  }
+}
+
 test "the chalk line is the model's, or both are too narrow" (seed: u64) {
   var rng = random.new(seed)
   for _ in 0..3 {
     room = Taped.random(edit rng)
     sides = room.chalk_line() else {
-      expect Site.measured(room.text(), room.scale()) fails RoomError.no_chalk_line
+      expect_too_narrow(room)
       continue
     }
 

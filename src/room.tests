@@ -165,3 +165,10 @@ test "any other word after a length is a mistake" {
   expect Room.parse("north 1\n{line}") fails RoomError.bad_wall(2)
   expect Walk.parse_measured("north 1\n{line}", 10) fails RoomError.bad_measured_wall(2)
 }
+
+test "whatever is wrong with a line, it's told every word that it may have" {
+  line = "{each("east", "up")} {each("3", "0", "2.0005", "")} {each("skipp", "door", "skip skip")}"
+  for message in [refusal(line), measured_refusal(line)] {
+    expect ["north", "south", "east", "west", "skip"].all(word => message.contains(word))
+  }
+}

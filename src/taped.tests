@@ -102,11 +102,15 @@ pub fn Taped.kept_squares(self) -> Set<Point> {
 
   var kept = Set<Point>()
   for square in usable {
-    block = [square, square.moved(:east), square.moved(:north), square.moved(:east).moved(:north)]
+    block = block_at(square)
     if block.all(part => usable.has(part)) { kept.extend(block) }
   }
 
   kept
+}
+
+fn block_at(low: Point) -> List<Point> {
+  [low, low.moved(:east), low.moved(:north), low.moved(:east).moved(:north)]
 }
 
 pub fn is_all_floor(floor: Floor, low: Point, size: Int) -> Bool {
@@ -131,8 +135,13 @@ pub fn Taped.origin_of(self, aligned: [Wall]) -> Point {
 // Returns the chalk line as a room, in the model's squares, or none if it's too narrow. Its sides
 // begin with the one that the measured walls reach first, counterclockwise.
 pub fn Taped.chalk_line(self) -> List<Wall>? {
+  sides = try @sides_around(@kept_squares())
+  if outlines.judge(sides.map(side => side.start)) == :good { sides } else { none }
+}
+
+// Returns none unless the squares are in one piece.
+fn Taped.sides_around(self, kept: Set<Point>) -> List<Wall>? {
   // Each edge of a kept square that has no kept square beyond it leads from one corner to the next.
-  kept = @kept_squares()
   var next = Map<Point, Point>()
   for square in kept {
     var corner = square
@@ -152,7 +161,7 @@ pub fn Taped.chalk_line(self) -> List<Wall>? {
   }
 
   corners = outlines.corners_of(points)
-  if points.size < next.size or outlines.judge(corners) != :good { return none }
+  if points.size < next.size { return none }
 
   (low, floor) = (outlines.bounds_of(corners).low, @floor())
   sides = Outline.of(corners).walls.map(side => {
@@ -163,6 +172,59 @@ pub fn Taped.chalk_line(self) -> List<Wall>? {
   way = if @outline.is_clockwise { -1 } else { 1 }
   first = try sides.find_min_by(side => way * side.line_number)
   sides[first..] + sides[..first]
+}
+
+// Returns the lines that a room may name if it's too narrow.
+pub fn Taped.lines_to_blame(self) -> List<Int> {
+  pieces = pieces_of(@kept_squares())
+  if pieces is [piece] { return @lines_at_necks(piece) }
+
+  ranked = pieces
+    .map(piece => {
+      sides = @sides_around(piece) else panic("one line goes around a piece")
+      (-piece.size, sides.map(side => side.line_number).sorted()[0])
+    })
+    .sorted()
+
+  if ranked.is_empty() { [] } else { [ranked[1..].map(((_, line)) => line).sorted()[0]] }
+}
+
+// A neck is where the floor that one tile of two squares by two can slide over meets another's.
+fn Taped.lines_at_necks(self, piece: Set<Point>) -> List<Int> {
+  tiles = Set.of(piece.keys().filter(square => block_at(square).all(part => piece.has(part))))
+  reaches = pieces_of(tiles).map(slide => Set.of(slide.keys().flat_map(tile => block_at(tile))))
+  necks = piece.keys().filter(square => {
+    around = Heading.all.map(heading => square.moved(heading))
+    reaches.count(reach => around.any(other => reach.has(other))) > 1
+  })
+
+  neck_corners = necks.flat_map(square => block_at(square))
+  sides = @sides_around(piece) else panic("one line goes around a piece")
+  sides
+    .filter(side => {
+      neck_corners.has(side.start) or neck_corners.has(side.start.moved(side.heading, side.length))
+    })
+    .map(side => side.line_number)
+}
+
+// Squares that only meet at a corner are apart.
+fn pieces_of(squares: Set<Point>) -> List<Set<Point>> {
+  var pieces = List<Set<Point>>()
+  for start in squares {
+    if pieces.any(piece => piece.has(start)) { continue }
+
+    var piece = Set<Point>(), waiting: List<Point> = [start]
+    while waiting.pop() is some(at) {
+      if piece.has(at) or not squares.has(at) { continue }
+
+      piece.add(at)
+      waiting.extend(Heading.all.map(heading => at.moved(heading)))
+    }
+
+    pieces.push(piece)
+  }
+
+  pieces
 }
 
 pub data StandOff { gap: Int, line_number: Int }
