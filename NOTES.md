@@ -50,7 +50,8 @@ wall, but the floor in rule 5 and the walls in rule 7 are still the ones that we
   smallest that's at least the margin. Likewise for east and west.
 - A square is usable if, grown by the margin on all four sides, it lies within the room. It may touch a
   wall. The chalk line goes around the usable squares that are in a 2 by 2 block of usable squares.
-- Parts of the chalk line that meet only at a corner, or share only one square, are "too narrow".
+- Parts of the chalk line that meet only at a corner, or share only one square, are "too narrow". Those
+  that meet at a corner are separate pieces, and those that share a square are one piece with a neck.
 - A side stands off a wall that faces the same way, even one that's past its end by less than the margin.
   So a shallow post in a corner may give its number to the side that runs along the main wall.
 - A side takes the number of the nearest wall that it stands off, or the first listed of those. Between

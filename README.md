@@ -49,9 +49,14 @@ have three decimals, as in `0.125`, and are worked with exactly.
 
 One grid covers the room, with equal gaps at the longest walls that face opposite ways. The *chalk line*
 goes around the squares that keep the margin, and passes by any recess that two of them don't fit across.
-If it would fall apart or narrow to one step, the room is refused as too narrow. The border follows the
-chalk line's *sides*, and each takes the line number of the wall that it stands off. The schedule lists
-the sides, in steps. The picture shows the measured walls, and its unit is still one step.
+The border follows the chalk line's *sides*, and each takes the line number of the wall that it stands
+off. The schedule lists the sides, in steps. The picture shows the measured walls, and its unit is still
+one step.
+
+If the chalk line would fall apart or narrow to one step, the room is refused as too narrow. If it falls
+apart, the message names the lowest line that a side would take on any piece but the largest. The largest
+has the most squares, and of equals, the lowest line. If it's one piece that narrows, the message names a
+wall at the neck. If there's nothing for it to go around, no line is named.
 
 ## Running past a doorway
 End a line with `skip` to carry the border straight past a door reveal or a pilaster, with or without
@@ -138,7 +143,8 @@ floor, writing the SVG, and the schedule.
   the outline. src/survey.tests then works out square by square which corner pieces and hooks had
   room, and holds the line, the schedule and the marks to that. It does so in tight rooms too.
 - src/taped.tests works out the grid and the chalk line of random measured rooms, square by square,
-  with margins of up to two steps. The picture, the schedule and the marks are held to that.
+  with margins of up to two steps. The picture, the schedule and the marks are held to that, and so is
+  the line that "too narrow" names.
 - src/doorways.tests skips walls of random rooms. Each has to get the border, the schedule and the marks
   of its straight room, unless a square that it keeps is off the measured floor or breaks the margin.
   A refusal has to name the lowest skip that fails.

@@ -54,8 +54,28 @@ fn blame(refused: Refusal?, too_narrow: RoomError) -> RoomError {
 }
 
 fn chalk_line(kept: [Area], walls: [Wall], scale: Scale, is_clockwise: Bool) -> Room {
-  corners = join_corners(find_corners(kept))
+  pieces = join_corners(find_corners(kept))
+    .map(corners => Piece(corners, walls, scale))
+    .sorted_by(piece => (-piece.count_squares(), piece.lowest_line()))
+  Piece { corners, legs } = pieces.first() else fail RoomError.no_chalk_line(:nothing_kept)
+  if pieces[1..].map(piece => piece.lowest_line()).min() is some(line_number) {
+    fail RoomError.no_chalk_line(:cut_off(line_number))
+  }
 
+  // The layout breaks ties by the walls' order, so the sides begin where the walls do.
+  first = legs.find_min_by(leg => if is_clockwise { -leg.line_number } else { leg.line_number })
+    else panic("a chalk line has sides")
+
+  Room(corners[first], legs[first..] + legs[..first], is_clockwise) catch e {
+    :too_narrow(line_number, _) = e else panic("the sides of one piece never meet")
+    fail RoomError.no_chalk_line(:neck(line_number))
+  }
+}
+
+// Kept squares that are joined edge to edge. A side leads on from each corner, counterclockwise.
+data Piece { corners: List<Point>, legs: List<Leg> }
+
+fn Piece.new(corners: [Point], walls: [Wall], scale: Scale) -> Piece {
   var legs = List<Leg>()
   for index, from in corners {
     to = corners[(index + 1) % corners.size]
@@ -66,64 +86,68 @@ fn chalk_line(kept: [Area], walls: [Wall], scale: Scale, is_clockwise: Bool) -> 
     legs.push(Leg { line_number: wall.line_number, heading, length })
   }
 
-  // The layout breaks ties by the walls' order, so the sides begin where the walls do.
-  first = legs.find_min_by(leg => if is_clockwise { -leg.line_number } else { leg.line_number })
-    else panic("a chalk line has sides")
-
-  Room(corners[first], legs[first..] + legs[..first], is_clockwise) catch _ {
-    fail RoomError.no_chalk_line
-  }
+  Piece { corners, legs }
 }
 
-// Returns the corners of the kept squares' outline, in any order. They're wherever a run starts or
-// ends in just one of two neighboring rows.
-fn find_corners(kept: [Area]) -> List<Point> {
-  var corners = List<Point>()
-  all_ends = kept.flat_map(area => ends_of(area)).sorted_by(end => (end.at.y, end.at.x))
-  for ends in all_ends.chunks_by(end => end.at) {
-    if ends is [end] { corners.push(end.at) }
+// Each row runs from a side that heads south to one that heads north.
+fn Piece.count_squares(self) -> Int {
+  var squares = 0
+  for index, leg in @legs { squares += @corners[index].x * leg.heading.dy * leg.length }
+  squares
+}
 
-    // These two runs only meet at a point.
-    if ends is [one, other] and one != other { fail RoomError.no_chalk_line }
+fn Piece.lowest_line(self) -> Int {
+  @legs.map(leg => leg.line_number).min() else panic("a piece has sides")
+}
+
+// A corner of a rectangle of kept squares. Where two pieces only meet at a point, each has its own.
+data Corner { at: Point, is_west: Bool, is_south: Bool }
+
+// Returns the corners of the kept squares' outline, row by row from the southwest. They're wherever
+// a run starts or ends in just one of two neighboring rows.
+fn find_corners(kept: [Area]) -> List<Corner> {
+  kept
+    .flat_map(area => corners_of(area))
+    .sorted_by(corner => (corner.at.y, corner.at.x, corner.is_west))
+    .chunks_by(corner => (corner.at, corner.is_west))
+    .filter_map(alike => if alike is [corner] { corner } else { none })
+}
+
+fn corners_of(area: Area) -> List<Corner> {
+  var corners = List<Corner>()
+  for (y, is_south) in [(area.low.y, true), (area.high.y + 1, false)] {
+    for (x, is_west) in [(area.low.x, true), (area.high.x + 1, false)] {
+      corners.push(Corner { at: Point { x, y }, is_west, is_south })
+    }
   }
 
   corners
 }
 
-// A corner of a rectangle of kept squares.
-data RunEnd { at: Point, is_start: Bool }
+// Returns each piece's corners in counterclockwise order. Along any grid line, one side joins the
+// first corner to the second, another joins the third to the fourth, and so on.
+fn join_corners(by_row: [Corner]) -> List<List<Point>> {
+  by_column = by_row.sorted_by(corner => (corner.at.x, corner.at.y, corner.is_south))
+  (in_row, in_column) = (partners(by_row), partners(by_column))
 
-fn ends_of(area: Area) -> List<RunEnd> {
-  var ends = List<RunEnd>()
-  for y in [area.low.y, area.high.y + 1] {
-    ends.push(RunEnd { at: Point { x: area.low.x, y }, is_start: true })
-    ends.push(RunEnd { at: Point { x: area.high.x + 1, y }, is_start: false })
+  // No piece has a hole, so the first corner that's left is where a new one heads east.
+  var pieces = List<List<Point>>(), passed = Set<Corner>()
+  for start in by_row {
+    var joined = List<Point>(), corner = start
+    while not passed.has(corner) {
+      passed.add(corner)
+      joined.push(corner.at)
+      corner = (if joined.size % 2 == 1 { in_row.get(corner) } else { in_column.get(corner) })
+        else panic("each corner joins two sides")
+    }
+
+    if not joined.is_empty() { pieces.push(joined) }
   }
 
-  ends
+  pieces
 }
 
-// Puts the corners in counterclockwise order. Along any grid line, one side joins the first corner
-// to the second, another joins the third to the fourth, and so on.
-fn join_corners(corners: [Point]) -> List<Point> {
-  by_row = corners.sorted_by(corner => (corner.y, corner.x))
-  (in_row, in_column) =
-    (partners(by_row), partners(corners.sorted_by(corner => (corner.x, corner.y))))
-  start = by_row.first() else fail RoomError.no_chalk_line
-
-  var joined = List<Point>(), at = start
-  while joined.is_empty() or at != start {
-    joined.push(at)
-    at = (if joined.size % 2 == 1 { in_row.get(at) } else { in_column.get(at) })
-      else panic("each corner joins two sides")
-  }
-
-  // Any that are left belong to another piece.
-  if joined.size < corners.size { fail RoomError.no_chalk_line }
-  joined
-}
-
-fn partners(corners: [Point]) -> Map<Point, Point> {
+fn partners(corners: [Corner]) -> Map<Corner, Corner> {
   Map.of_pairs(List.filled_by(corners.size, index => (corners[index], corners[index ^ 1])))
 }
 

@@ -6,7 +6,7 @@ import ./taped { Taped }
 // Gives each side's line number, heading and length in steps.
 fn summary(outline: Text, step: Int, margin: Int = 0) -> Text {
   scale = Scale { step: step * measure.ticks_per_unit, margin: margin * measure.ticks_per_unit }
-  site = Site.measured(outline, scale) catch :no_chalk_line { return "too narrow" }
+  site = Site.measured(outline, scale) catch :no_chalk_line(_) { return "too narrow" }
   site.room.walls.map(side => "{side.line_number}: {side.heading.name} {side.length}").join(", ")
 }
 
@@ -74,7 +74,7 @@ test "with any margin, the sides take different numbers, in the walls' order" (s
   outline = Outline.walked(corners, edit rng)
   for _ in 0..30 {
     scale = Scale { step: 2500 * rng.between(1, 24), margin: 2500 * rng.between(0, 32) }
-    site = Site.measured(outline.text, scale) catch :no_chalk_line { continue }
+    site = Site.measured(outline.text, scale) catch :no_chalk_line(_) { continue }
     numbers = site.room.walls.map(side => side.line_number)
     expect numbers == site.walls.map(wall => wall.line_number).filter(number => numbers.has(number))
   }

@@ -30,6 +30,9 @@ pub type Walk {
 // A walk that's in steps, and in which the walls' tracks only touch at their corners too.
 pub type Room { pub readonly walls: List<Wall>, pub readonly is_clockwise: Bool }
 
+// Why the squares that keep the margin have no chalk line, and the wall where that's to be mended.
+pub type Narrowing = nothing_kept | cut_off(line_number: Int) | neck(line_number: Int)
+
 pub type RoomError =
   | bad_wall(line_number: Int)
   | wall_too_long(line_number: Int)
@@ -42,7 +45,7 @@ pub type RoomError =
   | measured_not_closed(gap: Point)
   | too_many_measured_steps
   | too_many_ticks
-  | no_chalk_line
+  | no_chalk_line(Narrowing)
   | bad_skip(Refusal)
 
 pub fn RoomError.message(self) -> Text {
@@ -70,11 +73,19 @@ pub fn RoomError.message(self) -> Text {
         + "that it's in the same unit as --step"
     :too_many_ticks =>
       "the outline is too long, at more than {measure.describe(measure.max_ticks)} round"
-    :no_chalk_line =>
-      "the floor is too narrow: inside the margin, it has to be in one piece that's at least two "
-        + "steps wide throughout"
+    :no_chalk_line(narrowing) => narrowing.message()
     :bad_skip(refusal) =>
       "line {refusal.line_number}: can't skip this wall: {refusal.problem.message}"
+  }
+}
+
+fn Narrowing.message(self) -> Text {
+  rule = "the floor is too narrow: inside the margin, it has to be in one piece that's at least "
+    + "two steps wide throughout"
+  match self {
+    :nothing_kept => rule
+    :cut_off(line_number) => "line {line_number}: {rule}, but the part by this wall is cut off"
+    :neck(line_number) => "line {line_number}: {rule}, but it narrows by this wall"
   }
 }
 
