@@ -50,9 +50,7 @@ pub type RoomError =
 
 pub fn RoomError.message(self) -> Text {
   match self {
-    :bad_wall(line_number) =>
-      "line {line_number}: expected north, south, east or west, and then a whole number of steps "
-        + "above 0"
+    :bad_wall(line_number) => describe_bad_line(line_number, "a whole number of steps above 0")
     :wall_too_long(line_number) =>
       "line {line_number}: this wall is too long, since the whole outline may be at most "
         + "{max_steps_round.with_commas()} steps round"
@@ -65,8 +63,7 @@ pub fn RoomError.message(self) -> Text {
     :too_narrow(first, second) =>
       "the walls on lines {first} and {second} are one step apart, so the line would touch itself"
     :bad_measured_wall(line_number) =>
-      "line {line_number}: expected north, south, east or west, and then a length above 0 with "
-        + "three decimals at most"
+      describe_bad_line(line_number, "a length above 0 with three decimals at most")
     :measured_not_closed(gap) => describe_miss(gap, ticks => measure.describe(ticks))
     :too_many_measured_steps =>
       "the outline is too long, at more than {max_steps_round.with_commas()} steps round, so check "
@@ -77,6 +74,11 @@ pub fn RoomError.message(self) -> Text {
     :bad_skip(refusal) =>
       "line {refusal.line_number}: can't skip this wall: {refusal.problem.message}"
   }
+}
+
+fn describe_bad_line(line_number: Int, length: Str) -> Text {
+  "line {line_number}: expected north, south, east or west, and then {length}, "
+    + `which "skip" may follow`
 }
 
 fn Narrowing.message(self) -> Text {
