@@ -648,12 +648,39 @@ test "a bad skip is reported after an outline that's broken, and before one that
   })
 }
 
-test "a bad skip is named if the room is too narrow to judge an earlier pilaster" with scenarios {
-  options = each("", "--step 1 --margin 3")
+test "a pilaster is named before a later skip that leaves the room too narrow" with scenarios {
+  options = each("", "--step 1")
+  with_tool(() => {
+    outline = "east 10, north 2, east 4 skip, south 2, east 26, north 30, "
+      + "west 10, north 3, west 1 skip, south 4, west 29, south 29"
+    expect run_in(outline, options) == juts_out(3)
+  })
+}
+
+test "a pilaster is in the way of the squares that a narrow room would keep, if any"
+    with scenarios {
   with_tool(() => {
     outline = "east 3, north 1, east 2 skip, south 1, east 3, north 5, "
       + "west 3, north 2, west 1 skip, south 3, west 4, south 4"
-    expect run_in(outline, options) == lacks_returns(9)
+    expect run_in(outline) == juts_out(3)
+    expect run_in(outline, "--step 1 --margin 3") == lacks_returns(9)
+  })
+}
+
+test "a room is only called too narrow if every skip can be carried out" with scenarios {
+  with_tool(() => {
+    cupboard = "north 115, east 200, north 900, west 650, south 900, east 200, south 115"
+    before = "east 3000, north 2000, west 1000, {cupboard}, west 700"
+    after = "west 740, south 2000"
+    expect run_in("{before}, south 20, west 310 skip, north 20, {after}", "--step 40 --margin 95")
+      == juts_out(13)
+    expect run_in("{before}, south 5, west 310 skip, north 5, {after}", "--step 40 --margin 95")
+      == cut_off(5)
+
+    // Once it's straight, this passage is one step wide. The pilaster reaches into the doorway.
+    pilaster = "east 4, north 1, east 1 skip, south 1, east 4"
+    doorway = "west 2, north 2, west 5 skip, south 2, west 2"
+    expect run_in("{pilaster}, north 1, {doorway}, south 1") == juts_out(3)
   })
 }
 
