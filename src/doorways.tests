@@ -66,6 +66,8 @@ fn Skipping.is_pilaster(self, line: Int) -> Bool {
   @has_returns(line) and @wall(line).last_corner == :outside
 }
 
+pub fn Skipping.pilasters(self) -> List<Int> { @skipped.filter(line => @is_pilaster(line)) }
+
 fn Skipping.is_well_formed(self, line: Int) -> Bool {
   @skipped.has(line)
     and @has_returns(line)
@@ -141,7 +143,7 @@ pub fn Skipping.has_space_for(self, squares: [Point]) -> Bool {
 
 pub fn Skipping.first_in_the_way(self, squares: [Point]) -> Int {
   (step, margin) = (@room.step, @room.margin)
-  for line in @skipped.filter(line => @is_pilaster(line)) {
+  for line in @pilasters() {
     block = outlines.bounds_of([-1, 0, 1, 2].map(onward => @wall(line, onward).start.scaled(2)))
     for at in squares {
       across = max(block.low.x - (at.x + step), at.x - block.high.x)

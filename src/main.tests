@@ -692,9 +692,11 @@ fn expect_run_as_straight(room: Skipping, options: Text) {
   plain = run_in(straight.text(), "{options} -o plain.svg", "key")
 
   var failed = room.skipped.filter(line => not carried_out.skipped.has(line))
-  if plain.exit_code == 0 {
-    kept = doorways.on_floor(straight.kept_squares().keys(), straight, corner)
-    if not room.has_space_for(kept) { failed.push(carried_out.first_in_the_way(kept)) }
+  kept = doorways.on_floor(straight.kept_squares().keys(), straight, corner)
+  if options.is_empty() {
+    failed.extend(carried_out.pilasters())
+  } else if not room.has_space_for(kept) {
+    failed.push(carried_out.first_in_the_way(kept))
   }
 
   if failed.min() is some(lowest) {
@@ -712,7 +714,7 @@ fn expect_run_as_straight(room: Skipping, options: Text) {
   }
 }
 
-// Tries a measured room, and one that's in steps.
+// Tries a measured room, and two in steps. The last is often too narrow.
 fn expect_random_skips(seed: u64, has_small_pilasters: Bool = false) {
   var rng = random.new(seed)
   drawing = samples.random_drawing(edit rng, tallest: 2)
@@ -725,6 +727,10 @@ fn expect_random_skips(seed: u64, has_small_pilasters: Bool = false) {
     write_file("key", drawing.text)
     expect_run_as_straight(measured, "--step {step} --margin {margin}")
     expect_run_as_straight(in_steps, "")
+    expect_run_as_straight(
+      Skipping { ..measured, room: Taped { ..whole, outline: room.outline } },
+      "",
+    )
   })
 }
 
