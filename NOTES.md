@@ -60,7 +60,9 @@ wall, but the floor in rule 5 and the walls in rule 7 are still the ones that we
   1,000,000 steps round.
 - A step or a margin above 10^14 is a bad option, and an outline that's more than that round is "too long".
 - "Too long" goes by the outline as measured, and is reported before "can't skip". Whether a room is too
-  narrow goes by its straight walls, and is reported only if no skip is known to be at fault.
+  narrow goes by its straight walls, and is reported only if every skip can be carried out.
+- If a room is too narrow as well, its pilasters are judged by the squares that would be kept, in all of
+  its pieces. Without `--step` a pilaster is always refused, even in a passage where none would be kept.
 - A skip can't be carried out if the straight wall would touch or cross another wall on its way past.
 - A skipped wall that was measured in parts is known by its first line, whichever part says `skip`.
 - To find the lowest skip that can't be carried out, the others are judged with the walls of any that are

@@ -2,7 +2,7 @@
 import ./grid { Area, Heading, Point }
 import ./measure { Scale }
 import ./room { Leg, Room, RoomError, Walk, Wall }
-import ./skips { Refusal }
+import ./skips
 import ./squares
 
 // A chalk line among its walls. Both are measured from the same point on the grid.
@@ -16,7 +16,6 @@ pub type Site {
 pub fn Site.in_steps(outline: Str) -> Site {
   walk = Walk.parse_in_steps(outline)
   straight = skips.straighten(walk)
-  room = Room.of(straight.walk) catch e { fail blame(straight.refusal, e) }
   if skips.lowest_refusal_in_steps(straight.refusal, walk.walls) is some(refusal) {
     fail RoomError.bad_skip(refusal)
   }
@@ -28,7 +27,7 @@ pub fn Site.in_steps(outline: Str) -> Site {
     length: wall.length * step,
   })
 
-  Site { room, walls, scale: Scale { step, margin: 0 } }
+  Site { room: Room.of(straight.walk), walls, scale: Scale { step, margin: 0 } }
 }
 
 pub fn Site.measured(outline: Str, scale: Scale) -> Site {
@@ -37,20 +36,11 @@ pub fn Site.measured(outline: Str, scale: Scale) -> Site {
   walls = squares.align_with_grid(walk.walls, straight.walk.walls, scale)
   straight_walls = squares.align_with_grid(straight.walk.walls, straight.walk.walls, scale)
   kept = squares.find_kept(straight_walls, scale)
-  room = chalk_line(kept, straight_walls, scale, walk.is_clockwise) catch e {
-    fail blame(straight.refusal, e)
-  }
-
   if skips.lowest_refusal(straight.refusal, kept, walls, scale) is some(refusal) {
     fail RoomError.bad_skip(refusal)
   }
 
-  Site { room, walls, scale }
-}
-
-// A room may be too narrow just because a skip was refused.
-fn blame(refused: Refusal?, too_narrow: RoomError) -> RoomError {
-  if refused is some(refusal) { :bad_skip(refusal) } else { too_narrow }
+  Site { room: chalk_line(kept, straight_walls, scale, walk.is_clockwise), walls, scale }
 }
 
 fn chalk_line(kept: [Area], walls: [Wall], scale: Scale, is_clockwise: Bool) -> Room {
