@@ -12,6 +12,7 @@ const key = "+-+\n| |\n+ +-+\n"
 const spiral: Str = embed "../examples/spiral.key"
 const hook: Str = embed "../examples/hook.key"
 const twist: Str = embed "../examples/twist.key"
+const readme: Str = embed "../README.md"
 const hall = "east 8\nnorth 5\nwest 8\nsouth 5\n"
 
 fn with_tool(scene: fn()) {
@@ -56,6 +57,14 @@ test "the schedule lists the walls in the outline's order" with scenarios {
       8 repeats, and pieces at 3 of 6 corners, in one line of 48 steps
 
       """
+  })
+}
+
+test "the README lays out the spiral's own schedule and marks for a square of 30" with scenarios {
+  with_tool(() => {
+    ran = run_in("east 30, north 30, west 30, south 30")
+    expect readme.contains("    {ran.stderr.lines()[0]}\n    {ran.stderr.lines()[1]}\n")
+    expect readme.contains(ran.stdout.lines()[0])
   })
 }
 
