@@ -7,10 +7,10 @@ spreads the leftover length among the connectors.
     stet build
     tmp/main examples/spiral.key examples/hall.room -o tmp/hall.svg
 
-Without `-o`, it prints the picture. Either way, it lists each wall's repeats and connectors on
-standard error, by the wall's line in the outline. It exits with 1 for a mistake in the repeat or the
-room, 2 for a wrong option or a file that it can't use, and 3 if it can't write the picture or the
-marks.
+Without `-o`, it prints the picture. Either way, it prints the *schedule* on standard error, which lists
+each wall's repeats and connectors by the wall's line in the outline. It exits with 1 for a mistake in
+the repeat or the room, 2 for a wrong option or a file that it can't use, and 3 if it can't write the
+picture or the marks.
 
 ## The repeat
 Draw one line with `+`, `-` and `|`, from the left edge to the same row on the right edge. Grid points
@@ -26,8 +26,10 @@ are two characters apart, across and down, and the wall is below the drawing.
     | |
     + +-------+
 
-The straight piece that leads in or out is the *connector*, which may be stretched. The rest is the
-*hook*, which never is. Dots count as spaces. There are more repeats in examples/.
+The *hook* is all that's drawn from the first column with an upright stroke to the last, and is never
+stretched. The *connector* is just what sticks out past those columns, at the two ends together, and may
+be stretched. So this spiral's bottom stroke is 4 steps long, but 3 of those are part of the hook, and
+its connector is 1 step. Dots count as spaces. There are more repeats in examples/.
 
 ## The room
 Walk around it in either direction, and give each wall's heading and its length in grid steps. If you
@@ -41,6 +43,30 @@ probably mixed.
     north 15
     west 40
     south 45
+
+## The schedule
+The line runs through the middles of the grid's squares. A connector in the schedule is measured along
+the wall, from the middle of one hook's last column of squares to the middle of the next hook's first.
+It leaves out any of the straight stroke that lies within a hook's columns. So hooks with a connector of
+1 step stand in neighboring columns, and each further step puts one column between them.
+
+A row of hooks has a connector at each end too, which is measured the same way, to the corner piece's
+nearest column. Where there's no piece, it runs to the middle of the square where the line bends or the
+plain run begins. `plain` counts the steps along the wall that are in no row and no corner piece.
+
+With the spiral, each wall of a square of 30 gets:
+
+    line  length  repeats  plain  corner pieces  connectors
+       1      30        4      0              2  5 of 1 step
+
+The spiral's hook covers 5 columns, and so does its corner piece. The wall's 30 columns hold a piece,
+four hooks and another piece, with no column between them, and the five joins are the five connectors.
+So the hooks begin 5, 10, 15 and 20 steps from the corner.
+
+The schedule doesn't say how wide a corner piece is, or where the longer connectors go if there are two
+lengths. For that, `--marks` says where each hook begins:
+
+    line 1: east 30, gap 0, hooks at 5 10 15 20
 
 ## Measuring with a tape
 With `--step S`, the outline's lengths are in any unit you like, and S is the side of a grid square in
