@@ -51,8 +51,8 @@ It leaves out any of the straight stroke that lies within a hook's columns. So h
 1 step stand in neighboring columns, and each further step puts one column between them.
 
 A row of hooks has a connector at each end too, which is measured the same way, to the corner piece's
-nearest column. Where there's no piece, it runs to the middle of the square where the line bends or the
-plain run begins. `plain` counts the steps along the wall that are in no row and no corner piece.
+nearest column. If the row doesn't end at a piece, it runs to the middle of the square where the line
+bends or the plain run begins. `plain` counts the steps along the wall that are in no row or piece.
 
 With the spiral, each wall of a square of 30 gets:
 
@@ -177,7 +177,7 @@ floor, writing the SVG, and the schedule.
 - The random repeats are at most 6 steps wide and 4 high. For larger repeats, and for thousands of
   walls, test/large.py checks only that the line is closed, apart and on the floor, and that the
   schedule has its length and a piece at every corner, and as many repeats as the marks. It also tries
-  rooms that are a million steps round, in steps and measured, and one with over 5,000 skips.
+  rooms that are a million steps round, with and without `--step`, and one with over 5,000 skips.
 
 The corner search keeps only its most promising paths, so it may miss the closest likeness. How its
 pieces look is tested on one repeat. It takes under a second for the repeats in examples/. A wide or

@@ -91,11 +91,11 @@ fn Piece.lowest_line(self) -> Int {
 }
 
 // A corner of a rectangle of kept squares. Where two pieces only meet at a point, each has its own.
-data Corner { at: Point, is_west: Bool, is_south: Bool }
+data AreaCorner { at: Point, is_west: Bool, is_south: Bool }
 
 // Returns the corners of the kept squares' outline, row by row from the southwest. They're wherever
 // a run starts or ends in just one of two neighboring rows.
-fn find_corners(kept: [Area]) -> List<Corner> {
+fn find_corners(kept: [Area]) -> List<AreaCorner> {
   kept
     .flat_map(area => corners_of(area))
     .sorted_by(corner => (corner.at.y, corner.at.x, corner.is_west))
@@ -103,11 +103,11 @@ fn find_corners(kept: [Area]) -> List<Corner> {
     .filter_map(alike => if alike is [corner] { corner } else { none })
 }
 
-fn corners_of(area: Area) -> List<Corner> {
-  var corners = List<Corner>()
+fn corners_of(area: Area) -> List<AreaCorner> {
+  var corners = List<AreaCorner>()
   for (y, is_south) in [(area.low.y, true), (area.high.y + 1, false)] {
     for (x, is_west) in [(area.low.x, true), (area.high.x + 1, false)] {
-      corners.push(Corner { at: Point { x, y }, is_west, is_south })
+      corners.push(AreaCorner { at: Point { x, y }, is_west, is_south })
     }
   }
 
@@ -116,12 +116,12 @@ fn corners_of(area: Area) -> List<Corner> {
 
 // Returns each piece's corners in counterclockwise order. Along any grid line, one side joins the
 // first corner to the second, another joins the third to the fourth, and so on.
-fn join_corners(by_row: [Corner]) -> List<List<Point>> {
+fn join_corners(by_row: [AreaCorner]) -> List<List<Point>> {
   by_column = by_row.sorted_by(corner => (corner.at.x, corner.at.y, corner.is_south))
   (in_row, in_column) = (partners(by_row), partners(by_column))
 
   // No piece has a hole, so the first corner that's left is where a new one heads east.
-  var pieces = List<List<Point>>(), passed = Set<Corner>()
+  var pieces = List<List<Point>>(), passed = Set<AreaCorner>()
   for start in by_row {
     var joined = List<Point>(), corner = start
     while not passed.has(corner) {
@@ -137,7 +137,7 @@ fn join_corners(by_row: [Corner]) -> List<List<Point>> {
   pieces
 }
 
-fn partners(corners: [Corner]) -> Map<Corner, Corner> {
+fn partners(corners: [AreaCorner]) -> Map<AreaCorner, AreaCorner> {
   Map.of_pairs(List.filled_by(corners.size, index => (corners[index], corners[index ^ 1])))
 }
 
