@@ -1,12 +1,9 @@
 # Notes
 
-## Open questions about the spec
-None.
-
 ## Rules that must always hold
 1. The border is one closed line, and it never touches itself.
-2. No hook is chopped off: each wall holds a whole number of repeats, just as I drew them.
-3. The connectors on a wall differ by at most one grid step.
+2. No hook is chopped off: each wall holds a whole number of repeats, just as they were drawn.
+3. The connectors on a wall differ by at most one grid step, counting those at the ends of its rows.
 4. A wall that's too short for a hook gets a plain run, and one with room gets all the hooks that fit.
 5. The border stays on the floor, and goes along every wall, into every alcove that isn't skipped.
 6. A corner piece carries the line on from one wall's repeats to the next wall's.
@@ -19,54 +16,55 @@ sides are the walls. A skipped wall, its two returns and the two walls beyond th
 wall, but the floor in rule 5 and the walls in rule 7 are still the ones that were measured.
 
 ## Other rules
-- The line runs through the middles of the floor's grid squares, and the repeat's bottom row is in the
-  squares beside the wall.
-- The repeat reads left to right on the south wall, whichever way the outline was walked.
-- Lines of the outline that go the same way in a row are one wall, as are the last and the first.
-- Without `--step`, a length of 2^31 or more is a mistake in its line. That's "too long" too, but it names
-  the line, and doesn't wait to see whether the outline closes.
-- Without `--step`, a room with a part that's one step wide is refused, and the message names the walls.
-- The line runs plain wherever hooks would meet the far side. Such a plain run isn't a connector.
+
+### The files and the options
 - A repeat that's drawn with no connector gets one of a single step.
-- There's a connector at each end of a row of hooks too, and those count in rule 3.
-- All inside corners have the same piece, and so do all outside corners.
-- A corner is a plain bend if its piece would reach into a third wall's band, or into another piece,
-  counting any spare squares. The hooks on its walls may then run up to the bend. If the connectors run
-  above the repeat's bottom row, a piece needs a spare square at both ends, even where it would just fit
-  without them.
-- Where two walls' hooks would need the same floor, the longer wall gets it. A row of hooks needs the
-  band's whole depth, over its connectors too. Of two equally long walls, the one that's listed first
-  gets it, or the one that's listed last if the outline was walked clockwise.
-- If narrow places split a wall, each clear stretch gets all the hooks that fit, and the most crowded
-  one sets the wall's shortest connector. The longest stretch is filled as far as rule 3 allows, and
-  the others use just that connector. What's over goes to the plain run.
-- On such a wall, counterclockwise, the first row of hooks keeps to its stretch's start, and so do the
-  others before the longest. The rest keep to their ends. Of two that are equally long, the first
-  counts as the longest.
-- A plain run goes along the wall. Only one that joins two corner pieces stays on the connectors' row.
-- `--out` may not name one of the inputs.
+- Lines of the outline that go the same way in a row are one wall, as are the last and the first. The
+  wall is known by its first line, whichever part says `skip`.
+- `--out` may not name one of the inputs, and a step or a margin above 10^14 is a bad option.
+- If the picture can't be saved, no marks are printed.
+- The picture paints the floor a quarter of a step over the walls, but only if they're all on grid lines.
+
+### Refusing a room
+A room is refused for the first of these that applies.
+1. A line can't be read, or its one length is "too long". The first such line decides. Without `--step`
+   that's a length of 2^31 or more, and the message names the line. With `--step` it's one above 10^14.
+2. With `--step`, the outline is more than 10^14 round, which is "too long" as well.
+3. The outline doesn't close, or else it runs into itself.
+4. The outline as measured is more than 1,000,000 steps round, which is the usual "too long".
+5. A skip can't be carried out. To find the lowest, each is judged with the walls of any that are the
+   wrong shape, or that would touch or cross a wall, left as they were measured. In a room that's too
+   narrow as well, pilasters are judged by all the squares that would be kept. Without `--step` a pilaster
+   is refused even in a passage where none would be kept.
+6. The room is too narrow, going by its straight walls. Without `--step` that's a part that's one step
+   wide, and the message names both walls. With `--step`, kept squares that meet only at a corner have
+   fallen apart, and parts that share just one square are joined by a neck.
+
+### The grid and the chalk line
 - The grid is placed by the longest wall with the floor to its north and the longest with the floor to
   its south, or the outermost of equals. Both get the same gap to a grid line on their floor's side, the
   smallest that's at least the margin. Likewise for east and west.
 - A square is usable if, grown by the margin on all four sides, it lies within the room. It may touch a
-  wall. The chalk line goes around the usable squares that are in a 2 by 2 block of usable squares.
-- Parts of the chalk line that meet only at a corner, or share only one square, are "too narrow". Those
-  that meet at a corner are separate pieces, and those that share a square are one piece with a neck.
-- A side stands off a wall that faces the same way, even one that's past its end by less than the margin.
-  So a shallow post in a corner may give its number to the side that runs along the main wall.
-- A side takes the number of the nearest wall that it stands off, or the first listed of those. Between
-  equally long sides, those numbers say which is listed first.
-- An outline that doesn't close, or runs into itself, is reported as that, even if it's also more than
-  1,000,000 steps round.
-- A step or a margin above 10^14 is a bad option, and an outline that's more than that round is "too long".
-- "Too long" goes by the outline as measured, and is reported before "can't skip". Whether a room is too
-  narrow goes by its straight walls, and is reported only if every skip can be carried out.
-- If a room is too narrow as well, its pilasters are judged by the squares that would be kept, in all of
-  its pieces. Without `--step` a pilaster is always refused, even in a passage where none would be kept.
-- A skip can't be carried out if the straight wall would touch or cross another wall on its way past.
-- A skipped wall that was measured in parts is known by its first line, whichever part says `skip`.
-- To find the lowest skip that can't be carried out, the others are judged with the walls of any that are
-  the wrong shape, or that would run into a wall, left as they were measured.
-- With `--marks`, the schedule still goes to standard error. If the picture can't be saved, no marks are
-  printed.
-- The picture paints the floor a quarter of a step over the walls, but only if they're all on grid lines.
+  wall. The kept squares, which the chalk line goes around, are those in a 2 by 2 block of usable ones.
+- A side stands off any wall behind it that faces the same way, even one that's past its end by less than
+  the margin, such as a shallow post in a corner. It takes the number of the nearest, or the first listed
+  of those.
+
+### The layout
+- The repeat's bottom row is in the squares beside the wall. It reads left to right on the south wall,
+  whichever way the outline was walked.
+- All inside corners have the same piece, and so do all outside corners.
+- A wall's band is the strip along it that's as deep as the repeat. A corner is a plain bend if its piece
+  would reach into a third wall's band, or into another piece, counting any spare squares. The hooks on
+  its walls may then run up to the bend. If the connectors run above the repeat's bottom row, a piece
+  needs a spare square at both ends, even where it would just fit without them.
+- A row of hooks needs the band's whole depth, over its connectors too. Where two walls' hooks would need
+  the same floor, the longer wall gets it. Of two that are equally long, the one with the lower number
+  gets it, or the one with the higher if the outline was walked clockwise.
+- The line runs plain wherever hooks would meet the far side. A plain run isn't a connector, and it goes
+  along the wall, except that one that joins two corner pieces stays on the connectors' row.
+- If narrow places split a wall, each clear stretch gets all the hooks that fit, and the most crowded one
+  sets the wall's shortest connector. The longest stretch, or the first of equals, is filled as far as
+  rule 3 allows, and the others use just that connector. What's over goes to the plain run. Going
+  counterclockwise, the first row keeps to its stretch's start, and so do the others before the longest.
+  The rest keep to their ends.
