@@ -9,6 +9,7 @@ import ./survey
 import ./taped { Taped }
 
 const key = "+-+\n| |\n+ +-+\n"
+const dips = "+ +-+   +\n| | |   |\n+ + +-+ +\n| |   | |\n+-+   +-+"
 const spiral: Str = embed "../examples/spiral.key"
 const hook: Str = embed "../examples/hook.key"
 const twist: Str = embed "../examples/twist.key"
@@ -19,7 +20,14 @@ fn with_tool(scene: fn()) {
   scenarios.run(
     main,
     autostart: false,
-    files: [("key", key), ("spiral", spiral), ("hook", hook), ("twist", twist), ("hall", hall)],
+    files: [
+      ("key", key),
+      ("dips", dips),
+      ("spiral", spiral),
+      ("hook", hook),
+      ("twist", twist),
+      ("hall", hall),
+    ],
     scene,
   )
 }
@@ -758,11 +766,67 @@ test "a small pilaster is skipped only if it's clear of all inside the chalk lin
   expect_random_skips(seed, has_small_pilasters: true)
 }
 
+// This repeat's line would go round the pilaster on line 1, and run into the one on line 11.
 test "a pilaster that the paint goes round is named before a later one that it hits"
     with scenarios {
-  expect_random_skips(17, has_small_pilasters: true)
+  with_tool(() => {
+    outline = "south 1 skip, west 1, south 14, east 7, north 16, east 1, south 5, east 9, "
+      + "north 1, west 1, north 1 skip, east 1, north 3, east 2, north 6, north 6, "
+      + "west 1, north 1 skip, east 1, north 24, north 14, west 42, south 34, west 15, "
+      + "south 14, east 15, south 1, south 2, east 23, south 1, east 1"
+    expect run_in(outline, "", "dips") == juts_out(1)
+  })
 }
 
+// The recess on line 26 has the walls on lines 33 and 35 across its opening.
 test "a pilaster is named before a later skip that runs into a wall" with scenarios {
-  expect_random_skips(2479383225410272894)
+  options = each("", "--step 3 --margin 0")
+  with_tool(() => {
+    outline = "north 5, east 7, north 4, west 8, west 5, south 4, west 1 skip, north 4, "
+      + "west 1, north 5, west 18, west 7, south 1, south 2, west 1, west 3, "
+      + "south 4 skip, east 2, east 2, south 11, east 25, north 2, east 2, south 1, "
+      + "south 2, east 12 skip, north 3, east 1, north 5, west 4, south 3, west 1, "
+      + "south 3, west 1, north 1, north 2, west 1"
+    expect run_in(outline, options, "key") == juts_out(7)
+
+    // Without the pilaster's skip, the later one is named.
+    expect run_in(outline.replace("west 1 skip", "west 1"), options, "key") == refused(
+      1,
+      "in the room, line 26: can't skip this wall: the straight wall would run into another",
+    )
+  })
+}
+
+test "a pilaster is found though the outline ends between its returns" with scenarios {
+  with_tool(() => {
+    outline = "north 7, east 1, east 1, north 1, east 15, south 1, east 1, south 48, "
+      + "west 2, west 3, north 4, west 4, south 4, west 4, north 17, west 3, "
+      + "south 17, west 7, north 48, east 2, east 2, south 5, south 2, east 1 skip"
+    expect run_in(outline, "", "key") == juts_out(24)
+  })
+}
+
+test "a slot that's one step wide is too narrow in steps, but a chalk line passes it by"
+    with scenarios {
+  with_tool(() => {
+    in_steps = "west 5, south 3, west 1, north 3, west 2, north 7, east 4, east 4, south 7"
+    expect run_in(in_steps, "", "dips") == refused(
+      1,
+      "in the room, the walls on lines 2 and 4 are one step apart, so the line would touch itself",
+    )
+
+    measured = "west 0.035, south 0.021, west 0.007, north 0.021, west 0.014, north 0.049, "
+      + "east 0.028, east 0.028, south 0.049"
+    expect run_in(measured, "--step 0.007 --margin 0", "dips").stdout == """
+      line 1: west 0.056, gap 0, no hooks
+      line 2: no side
+      line 3: no side
+      line 4: no side
+      line 5: no side
+      line 6: north 0.049, gap 0, no hooks
+      line 7: east 0.056, gap 0, no hooks
+      line 9: south 0.049, gap 0, no hooks
+
+      """
+  })
 }
