@@ -10,13 +10,14 @@ import ./taped { Taped }
 
 const key = "+-+\n| |\n+ +-+\n"
 const dips = "+ +-+   +\n| | |   |\n+ + +-+ +\n| |   | |\n+-+   +-+"
-const spiral: Str = embed "../examples/spiral.key"
-const hook: Str = embed "../examples/hook.key"
-const twist: Str = embed "../examples/twist.key"
 const readme: Str = embed "../README.md"
 const hall = "east 8\nnorth 5\nwest 8\nsouth 5\n"
 
+const tape = "--step 40 --margin 100"
+
+// The machine has five repeats and a room, each in a file that's named for it.
 fn with_tool(scene: fn()) {
+  (spiral, hook, twist) = (samples.spiral().text, samples.hook().text, samples.twist().text)
   scenarios.run(
     main,
     autostart: false,
@@ -30,6 +31,18 @@ fn with_tool(scene: fn()) {
     ],
     scene,
   )
+}
+
+// Asks for a room's marks. A comma and a space in the outline stand for a line break.
+fn run_in(outline: Text, options: Text = "", repeat: Text = "spiral") -> CommandResult {
+  write_file("room", outline.replace(", ", "\n"))
+  run_command("{repeat} room --marks {options}")
+}
+
+// Returns the output of a run that has to have succeeded.
+fn printed_by(ran: CommandResult) -> Text {
+  expect ran.exit_code == 0
+  ran.stdout
 }
 
 fn refused(exit_code: u8, message: Str) -> CommandResult {
@@ -133,16 +146,10 @@ test "each failure has its message and exit code" with scenarios {
   })
 }
 
-fn marks_of(command: Text) -> Text {
-  ran = run_command("{command} --marks")
-  expect ran.exit_code == 0
-  ran.stdout
-}
-
 test "a rectangle is measured in millimeters" with scenarios {
   with_tool(() => {
-    write_file("room", "east 3620\nnorth 2835\nwest 3620\nsouth 2835")
-    expect marks_of("spiral room --step 50 --margin 100") == """
+    outline = "east 3620, north 2835, west 3620, south 2835"
+    expect printed_by(run_in(outline, "--step 50 --margin 100")) == """
       line 1: east 3400, gap 117.5, hooks at 250 550 800 1050 1300 1600 1850 2100 2350 2650 2900
       line 2: north 2600, gap 110, hooks at 250 500 800 1050 1300 1550 1850 2100
       line 3: west 3400, gap 117.5, hooks at 250 550 800 1050 1300 1600 1850 2100 2350 2650 2900
@@ -154,20 +161,17 @@ test "a rectangle is measured in millimeters" with scenarios {
 
 test "a clockwise walk from the middle of a wall is measured in inches" with scenarios {
   with_tool(() => {
-    write_file(
-      "room",
+    outline = """
+      # In inches and clockwise from the middle of a wall.
+      north 30.25
+      east 41.5
+      south 24.125
+      east 33
+      south 40.5
+      west 74.5
+      north 34.375
       """
-        # Inches, clockwise, from the middle of a wall.
-        north 30.25
-        east 41.5
-        south 24.125
-        east 33
-        south 40.5
-        west 74.5
-        north 34.375
-        """,
-    )
-    expect marks_of("hook room --step 1.5 --margin 4.25") == """
+    expect printed_by(run_in(outline, "--step 1.5 --margin 4.25", "hook")) == """
       line 2: north 55.5, gap 4.25, hooks at 6 12 18 24 31.5 37.5 43.5
       line 3: east 33, gap 4.5625, hooks at 6 13.5 19.5
       line 4: south 24, gap 4.25, hooks at 6 12 18
@@ -181,22 +185,19 @@ test "a clockwise walk from the middle of a wall is measured in inches" with sce
 
 test "a niche and a step in the plaster get no side" with scenarios {
   with_tool(() => {
-    write_file(
-      "room",
+    outline = """
+      east 900
+      south 300 # a niche
+      east 260
+      north 300
+      east 1250
+      north 1830
+      west 1500
+      south 4 # a step in the plaster
+      west 910
+      south 1826
       """
-        east 900
-        south 300 # a niche
-        east 260
-        north 300
-        east 1250
-        north 1830
-        west 1500
-        south 4 # a step in the plaster
-        west 910
-        south 1826
-        """,
-    )
-    expect marks_of("spiral room --step 40 --margin 100") == """
+    expect printed_by(run_in(outline, tape)) == """
       line 1: east 2200, gap 115, hooks at 200 400 600 800 1000 1200 1400 1600 1800
       line 2: no side
       line 3: no side
@@ -214,20 +215,9 @@ test "a niche and a step in the plaster get no side" with scenarios {
 
 test "a room is measured in meters, with no margin" with scenarios {
   with_tool(() => {
-    write_file(
-      "room",
-      """
-        east 2.4
-        north 1.83
-        west 0.9
-        south 0.32
-        west 0.6
-        north 0.29
-        west 0.9
-        south 1.8
-        """,
-    )
-    expect marks_of("spiral room --step 0.05") == """
+    outline =
+      "east 2.4, north 1.83, west 0.9, south 0.32, west 0.6, north 0.29, west 0.9, south 1.8"
+    expect printed_by(run_in(outline, "--step 0.05")) == """
       line 1: east 2.4, gap 0.015, hooks at 0.25 0.55 0.8 1.1 1.35 1.6 1.9
       line 2: north 1.8, gap 0, hooks at 0.25 0.5 0.8 1.05 1.3
       line 3: west 0.9, gap 0.015, hooks at 0.35
@@ -243,26 +233,11 @@ test "a room is measured in meters, with no margin" with scenarios {
 
 test "a room may not fall apart at a doorway" with scenarios {
   with_tool(() => {
-    write_file(
-      "room",
-      """
-        east 2000
-        north 850
-        east 150
-        south 850
-        east 2000
-        north 2000
-        west 2000
-        south 880
-        west 150
-        north 880
-        west 2000
-        south 2000
-        """,
-    )
+    outline = "east 2000, north 850, east 150, south 850, east 2000, north 2000, "
+      + "west 2000, south 880, west 150, north 880, west 2000, south 2000"
 
     // The two halves are equally large, so the one with line 1 counts as the largest.
-    expect run_command("spiral room --step 50 --margin 100 --marks") == cut_off(4)
+    expect run_in(outline, "--step 50 --margin 100") == cut_off(4)
   })
 }
 
@@ -302,16 +277,16 @@ test "a line that can't be read is told that skip may follow" with scenarios {
 
 test "a miss is reported in the outline's unit" with scenarios {
   with_tool(() => {
-    write_file("room", "east 362\nnorth 283.5\nwest 361.25\nsouth 283.5")
-    expect run_command("spiral room --step 5 --margin 10 --marks")
+    outline = "east 362, north 283.5, west 361.25, south 283.5"
+    expect run_in(outline, "--step 5 --margin 10")
       == refused(1, "in the room, the outline ends 0.75 east of where it starts")
   })
 }
 
 test "a room that's over a million steps round is refused" with scenarios {
   with_tool(() => {
-    write_file("room", "east 3620\nnorth 2835\nwest 3620\nsouth 2835")
-    expect run_command("spiral room --step 0.005 --marks") == refused(
+    outline = "east 3620, north 2835, west 3620, south 2835"
+    expect run_in(outline, "--step 0.005") == refused(
       1,
       "in the room, the outline is too long, at more than 1,000,000 steps round, so "
         + "check that it's in the same unit as --step",
@@ -376,20 +351,17 @@ test "a measured room's picture, schedule and marks match the model" (seed: u64)
 
 test "the border runs straight past a doorway" with scenarios {
   with_tool(() => {
-    write_file(
-      "room",
+    outline = """
+      east 1012
+      south 115
+      east 826 skip  # the door
+      north 115
+      east 2694
+      north 3508
+      west 4532
+      south 3508
       """
-        east 1012
-        south 115
-        east 826 skip  # the door
-        north 115
-        east 2694
-        north 3508
-        west 4532
-        south 3508
-        """,
-    )
-    expect marks_of("spiral room --step 40 --margin 100") == """
+    expect printed_by(run_in(outline, tape)) == """
       line 1: east 4320, gap 114, hooks at 200 400 600 840 1040 1240 1440 1640 1840 2080 2280 2480 2680 2880 3080 3280 3520 3720 3920
       line 2: no side
       line 3: no side
@@ -405,26 +377,23 @@ test "the border runs straight past a doorway" with scenarios {
 
 test "one wall runs past two doorways, from the middle of the first" with scenarios {
   with_tool(() => {
-    write_file(
-      "room",
+    outline = """
+      # In inches and clockwise from the middle of the first of two doorways.
+      west 15
+      north 4.5
+      west 20.25
+      south 4.5
+      west 28 SKIP
+      north 4.5
+      west 12
+      north 70.5
+      east 108.75
+      south 70.5
+      west 18.5
+      south 4.5
+      west 15 skip
       """
-        # Inches, clockwise, from the middle of the first of two doorways.
-        west 15
-        north 4.5
-        west 20.25
-        south 4.5
-        west 28 SKIP
-        north 4.5
-        west 12
-        north 70.5
-        east 108.75
-        south 70.5
-        west 18.5
-        south 4.5
-        west 15 skip
-        """,
-    )
-    expect marks_of("hook room --step 1.5 --margin 4.25") == """
+    expect printed_by(run_in(outline, "--step 1.5 --margin 4.25", "hook")) == """
       line 2: no side
       line 3: no side
       line 4: west 99, gap 4.5, hooks at 6 12 18 25.5 31.5 37.5 43.5 49.5 55.5 61.5 67.5 75 81 87
@@ -444,24 +413,9 @@ test "one wall runs past two doorways, from the middle of the first" with scenar
 
 test "a slot that's one step wide may be skipped" with scenarios {
   with_tool(() => {
-    write_file(
-      "room",
-      """
-        east 14
-        south 3
-        east 1 skip
-        north 3
-        east 21
-        north 25
-        west 10
-        north 12
-        west 16
-        south 12
-        west 10
-        south 25
-        """,
-    )
-    expect marks_of("spiral room") == """
+    outline = "east 14, south 3, east 1 skip, north 3, east 21, north 25, "
+      + "west 10, north 12, west 16, south 12, west 10, south 25"
+    expect printed_by(run_in(outline)) == """
       line 1: east 36, gap 0, hooks at 5 10 16 21 26
       line 2: no side
       line 3: no side
@@ -481,20 +435,17 @@ test "a slot that's one step wide may be skipped" with scenarios {
 
 test "a flat pilaster may be skipped" with scenarios {
   with_tool(() => {
-    write_file(
-      "room",
+    outline = """
+      east 2410
+      north 1830
+      west 700
+      south 8
+      west 310 skip # a flat pilaster
+      north 8
+      west 1400
+      south 1830
       """
-        east 2410
-        north 1830
-        west 700
-        south 8
-        west 310 skip # a flat pilaster
-        north 8
-        west 1400
-        south 1830
-        """,
-    )
-    expect marks_of("spiral room --step 40 --margin 100") == """
+    expect printed_by(run_in(outline, tape)) == """
       line 1: east 2200, gap 115, hooks at 200 400 600 800 1000 1200 1400 1600 1800
       line 2: north 1600, gap 105, hooks at 200 400 600 800 1000 1200
       line 3: west 2200, gap 115, hooks at 200 400 600 800 1000 1200 1400 1600 1800
@@ -510,20 +461,17 @@ test "a flat pilaster may be skipped" with scenarios {
 
 test "the straight wall places the grid, however long the skipped one is" with scenarios {
   with_tool(() => {
-    write_file(
-      "room",
+    outline = """
+      east 0.5
+      south 0.33
+      east 2.1 skip # French windows
+      north 0.33
+      east 0.62
+      north 2.44
+      west 3.22
+      south 2.44
       """
-        east 0.5
-        south 0.33
-        east 2.1 skip # French windows
-        north 0.33
-        east 0.62
-        north 2.44
-        west 3.22
-        south 2.44
-        """,
-    )
-    expect marks_of("spiral room --step 0.05 --margin 0.1") == """
+    expect printed_by(run_in(outline, "--step 0.05 --margin 0.1")) == """
       line 1: east 3, gap 0.12, hooks at 0.25 0.5 0.75 1 1.25 1.5 1.75 2 2.25 2.5
       line 2: no side
       line 3: no side
@@ -536,14 +484,6 @@ test "the straight wall places the grid, however long the skipped one is" with s
       """
   })
 }
-
-// Takes an outline with commas between its lines.
-fn run_in(outline: Text, options: Text = "", repeat: Text = "spiral") -> CommandResult {
-  write_file("room", outline.replace(", ", "\n"))
-  run_command("{repeat} room --marks {options}")
-}
-
-const tape = "--step 40 --margin 100"
 
 fn lacks_returns(line_number: Int) -> CommandResult {
   refused(
