@@ -61,6 +61,40 @@ test "the picture is printed, or saved" with scenarios {
   })
 }
 
+test "the whole picture of a room in steps" with scenarios {
+  with_tool(() => {
+    write_file("ell", "east 12\nnorth 6\nwest 5\nnorth 4\nwest 7\nsouth 10\n")
+    expect printed_by(run_command("key ell")) == """
+      <svg xmlns="http://www.w3.org/2000/svg" viewBox="0 0 18 16" width="180" height="160">
+      <title>Greek key border</title>
+      <rect width="18" height="16" fill="#fbf8f1"/>
+      <path id="walls" d="M3,13 15,13 15,7 10,7 10,3 3,3Z" fill="none" stroke="#b5562f" stroke-width="2.4"/>
+      <path id="floor" d="M3,13 15,13 15,7 10,7 10,3 3,3Z" fill="#f0dfbd" stroke="#f0dfbd" stroke-width="0.5"/>
+      <path id="border" d="M4,13 5,13 5,12 6,12 6,13 7,13 7,12 8,12 8,13 9,13 9,12 10,12 10,13 11,13 11,12 12,12 12,13 13,13 13,12 14,12 14,11 13,11 13,10 14,10 14,9 13,9 13,8 11,8 11,9 10,9 10,8 9,8 9,9 8,9 8,7 9,7 9,5 8,5 8,4 6,4 6,5 5,5 5,4 4,4 4,5 3,5 3,6 4,6 4,7 3,7 3,8 4,8 4,9 3,9 3,10 4,10 4,11 3,11 3,12 4,12Z" transform="translate(0.5 -0.5)" fill="none" stroke="#26201d" stroke-width="0.5"/>
+      </svg>
+
+      """
+  })
+}
+
+test "the whole picture of a measured room, with its doorway" with scenarios {
+  with_tool(() => {
+    outline =
+      "east 130, south 45, east 210 skip, north 45, east 150, north 365, west 490, south 365"
+    expect run_in(outline, "--step 40 --margin 20 -o out.svg", "key").exit_code == 0
+    expect read_file("out.svg") == """
+      <svg xmlns="http://www.w3.org/2000/svg" viewBox="0 0 19 17" width="190" height="170">
+      <title>Greek key border</title>
+      <rect width="19" height="17" fill="#fbf8f1"/>
+      <path id="walls" d="M3.375,12.562 6.625,12.562 6.625,13.688 11.875,13.688 11.875,12.562 15.625,12.562 15.625,3.438 3.375,3.438Z" fill="none" stroke="#b5562f" stroke-width="2.4"/>
+      <path id="floor" d="M3.375,12.562 6.625,12.562 6.625,13.688 11.875,13.688 11.875,12.562 15.625,12.562 15.625,3.438 3.375,3.438Z" fill="#f0dfbd" stroke="#f0dfbd" stroke-width="0"/>
+      <path id="border" d="M5,12 6,12 6,11 7,11 7,12 9,12 9,11 10,11 10,12 11,12 11,11 12,11 12,12 13,12 13,11 14,11 14,10 13,10 13,9 14,9 14,8 13,8 13,7 14,7 14,6 13,6 13,5 12,5 12,6 11,6 11,5 9,5 9,6 8,6 8,5 7,5 7,6 6,6 6,5 5,5 5,6 4,6 4,7 5,7 5,8 4,8 4,9 5,9 5,10 4,10 4,11 5,11Z" transform="translate(0.5 -0.5)" fill="none" stroke="#26201d" stroke-width="0.5"/>
+      </svg>
+
+      """
+  })
+}
+
 test "the schedule lists the walls in the outline's order" with scenarios {
   with_tool(() => {
     write_file("ell", "# clockwise\nnorth 9\neast 3\nsouth 2\neast 6\nsouth 7\nwest 9")
@@ -110,6 +144,23 @@ test "the marks are printed in place of the picture, which is still saved" with 
 
     unsaved = run_command("spiral room --marks -o missing/out.svg")
     expect unsaved.exit_code == 3 and unsaved.stdout == ""
+  })
+}
+
+test "the marks carry on past a partition that splits a wall's hooks" with scenarios {
+  with_tool(() => {
+    outline = "east 60, north 25, west 24, south 22, west 4, north 22, west 32, south 25"
+    expect printed_by(run_in(outline)) == """
+      line 1: east 60, gap 0, hooks at 5 10 16 21 26 40 45 50
+      line 2: north 25, gap 0, hooks at 5 10 15
+      line 3: west 24, gap 0, hooks at 6 13
+      line 4: south 22, gap 0, hooks at 5 10 15
+      line 5: west 4, gap 0, no hooks
+      line 6: north 22, gap 0, hooks at 2 7 12
+      line 7: west 32, gap 0, hooks at 5 11 16 22
+      line 8: south 25, gap 0, hooks at 5 10 15
+
+      """
   })
 }
 

@@ -128,6 +128,15 @@ test "a wall can't be skipped between unequal returns, or with none" with scenar
   })
 }
 
+test "a door that's flush with a corner can't be skipped, and nor can a single step"
+    with scenarios {
+  with_tool(() => {
+    expect run_in("east 30, south 3, east 10 skip, north 33, west 40, south 30") == lacks_returns(3)
+    expect run_in("east 20, south 1, east 20 skip, north 31, west 40, south 30") == lacks_returns(3)
+    expect run_in("east 20, south 1 skip, east 20, north 31, west 40, south 30") == lacks_returns(2)
+  })
+}
+
 test "a line that can't be read is told that skip may follow" with scenarios {
   options = each("", tape)
   with_tool(() => {

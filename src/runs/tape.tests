@@ -93,6 +93,21 @@ test "a niche and a step in the plaster get no side" with scenarios {
   })
 }
 
+test "a shallow post in a corner takes the main wall's marks" with scenarios {
+  with_tool(() => {
+    outline = "east 2350, north 10, east 60, north 1820, west 2410, south 1830"
+    expect printed_by(run_in(outline, tape)) == """
+      line 1: no side
+      line 2: no side
+      line 3: east 2200, gap 105, hooks at 200 400 600 800 1000 1200 1400 1600 1800
+      line 4: north 1600, gap 105, hooks at 200 400 600 800 1000 1200
+      line 5: west 2200, gap 115, hooks at 200 400 600 800 1000 1200 1400 1600 1800
+      line 6: south 1600, gap 105, hooks at 200 400 600 800 1000 1200
+
+      """
+  })
+}
+
 test "a step of 1 with no margin changes nothing" with scenarios {
   with_tool(() => {
     expect run_command("key hall --step 1 --margin 0") == run_command("key hall")

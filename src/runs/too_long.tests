@@ -21,3 +21,14 @@ test "a room in steps that's over a million steps round is refused" with scenari
     expect ran.exit_code == 1 and ran.stdout == "" and ran.stderr.contains("too long")
   })
 }
+
+test "one huge length in steps is refused at its line, though the outline doesn't close"
+    with scenarios {
+  with_tool(() => {
+    expect run_in("north 30, east 2147483648, south 30, west 40") == refused(
+      1,
+      "in the room, line 2: this wall is too long, since the whole outline may be at most "
+        + "1,000,000 steps round",
+    )
+  })
+}
