@@ -25,15 +25,8 @@ fn expect_too_narrow(room: Taped) {
 // Such rooms have many small pieces, which are often equally large or meet at a corner.
 test "a tangled room that's too narrow names the line that the model does" (seed: u64) {
   var rng = random.new(seed)
-  var corners =
-    samples.rectangle(rng.between(2, 9), rng.between(2, 9)).walls.map(wall => wall.start)
-  for _ in 0..30 {
-    changed = samples.with_wall_pushed(corners, edit rng, deepest: 4)
-    if outlines.judge(changed) == :walls_meet or not outlines.is_counterclockwise(changed) {
-      continue
-    }
-
-    corners = changed
+  small = samples.rectangle(rng.between(2, 9), rng.between(2, 9)).walls.map(wall => wall.start)
+  for corners in samples.tangling(small, List.filled(30, 4), edit rng) {
     outline = Outline.walked(corners, edit rng)
     room = Taped { outline, step: 2, margin: [0, 0, 2][rng.below(3)], thousandths: 1000 }
     if room.chalk_line() is none { expect_too_narrow(room) }
@@ -63,14 +56,8 @@ test "the chalk line is the model's, or both are too narrow" (seed: u64) {
 
 // The model is too slow for margins of many steps.
 test "with any margin, the sides take different numbers, in the walls' order" (seed: u64) {
-  var rng = random.new(seed), corners = samples.random_corners(edit rng)
-  for _ in 0..30 {
-    changed = samples.with_wall_pushed(corners, edit rng, deepest: rng.between(1, 4))
-    if outlines.judge(changed) != :walls_meet and outlines.is_counterclockwise(changed) {
-      corners = changed
-    }
-  }
-
+  var rng = random.new(seed)
+  corners = samples.tangled_corners(edit rng, pushes: 30, deepest: 4)
   outline = Outline.walked(corners, edit rng)
   for _ in 0..30 {
     scale = Scale { step: 2500 * rng.between(1, 24), margin: 2500 * rng.between(0, 32) }

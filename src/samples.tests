@@ -61,6 +61,27 @@ pub fn random_corners(edit rng: random.Rng, unit: Int = 1) -> List<Point> {
   corners.map(corner => Point { x: corner.x * unit, y: corner.y * unit })
 }
 
+// Tries one push for each of `limits`, no deeper than that, and drops any that makes walls meet.
+// Returns the room as it was at first and after each of the others. It may be too narrow.
+pub fn tangling(corners: [Point], limits: [Int], edit rng: random.Rng) -> List<List<Point>> {
+  var stages: List<List<Point>> = [copy corners]
+  for deepest in limits {
+    changed = with_wall_pushed(stages[stages.size - 1], edit rng, deepest)
+    if outlines.judge(changed) != :walls_meet and outlines.is_counterclockwise(changed) {
+      stages.push(changed)
+    }
+  }
+
+  stages
+}
+
+// A random room after this many more pushes, most of which are shallower than `deepest`.
+pub fn tangled_corners(edit rng: random.Rng, pushes: Int, deepest: Int) -> List<Point> {
+  limits = List.filled_by(pushes, _ => rng.between(1, deepest))
+  stages = tangling(random_corners(edit rng), limits, edit rng)
+  stages[stages.size - 1]
+}
+
 // The walls may then meet, or leave a gap that's too narrow.
 pub fn with_wall_pushed(corners: [Point], edit rng: random.Rng, deepest: Int) -> List<Point> {
   index = rng.below(corners.size)

@@ -20,14 +20,7 @@ pub data Taped {
 
 pub fn Taped.random(edit rng: random.Rng) -> Taped {
   // Some parts are as thin as one division.
-  var corners = samples.random_corners(edit rng)
-  for _ in 0..rng.below(8) {
-    changed = samples.with_wall_pushed(corners, edit rng, deepest: rng.between(1, 10))
-    if outlines.judge(changed) != :walls_meet and outlines.is_counterclockwise(changed) {
-      corners = changed
-    }
-  }
-
+  corners = samples.tangled_corners(edit rng, pushes: rng.below(8), deepest: 10)
   step = rng.between(1, 4)
   Taped {
     outline: Outline.walked(corners, edit rng),
