@@ -75,7 +75,7 @@ fn expect_rules(outline: Outline, drawing: Drawing, pieces: Pieces) -> List<Side
   picture = Picture.read(svg.draw(site, line))
   findings = survey.survey(picture, outline, drawing.repeat, pieces)
   survey.expect_schedule(schedule.describe(sides, line), findings, picture)
-  survey.expect_marks(marks.describe(site, sides, repeat), findings, outline.is_clockwise, repeat)
+  survey.expect_marks(marks.describe(site, sides, repeat), findings, outline, repeat)
   expect picture.line.size == line.points.size
   expect sides.map(side => side.wall) == room.walls
   for wall in outline.walls {

@@ -6,6 +6,7 @@ import ./outlines { Outline }
 import ./pictures { Paths }
 import ./room { Wall }
 import ./samples
+import ./survey
 import ./taped { Taped }
 
 // `skipped` has the walls' line numbers, in order.
@@ -157,19 +158,7 @@ pub fn Skipping.first_in_the_way(self, squares: [Point]) -> Int {
 
 // Adds the walls that the straight room's marks leave out.
 pub fn Skipping.marks(self, straight_marks: Text) -> Text {
-  var marks = ""
-  for line in @lines() {
-    listed = straight_marks.lines().find_where(text => text.starts_with("line {line}:"))
-    marks.add(
-      if listed is some(index) {
-        "{straight_marks.lines()[index]}\n"
-      } else {
-        "line {line}: no side\n"
-      }
-    )
-  }
-
-  marks
+  survey.marks_for(@room.outline, straight_marks.lines().map(line => "{line}"))
 }
 
 // The picture has just this border, and every measured wall to the nearest thousandth of a step.

@@ -318,7 +318,7 @@ fn Finding.schedule_line(self) -> Text {
 }
 
 // Returns how many steps the walk takes along the wall before it reaches each hook.
-pub fn Finding.steps_to_hooks(self, is_clockwise: Bool, repeat: Repeat) -> List<Int> {
+fn Finding.steps_to_hooks(self, is_clockwise: Bool, repeat: Repeat) -> List<Int> {
   first = if is_clockwise { @wall.start.moved(@wall.heading, @wall.length) } else { @wall.start }
   @hooks
     .map(hook => {
@@ -334,15 +334,35 @@ pub fn Finding.steps_to_hooks(self, is_clockwise: Bool, repeat: Repeat) -> List<
     .sorted()
 }
 
-// The marks have to list just the hooks that were found in the picture.
-pub fn expect_marks(marks: Text, findings: [Finding], is_clockwise: Bool, repeat: Repeat) {
-  expected: List<Text> = findings.sorted_by(finding => finding.wall.line_number).map(finding => {
-    Wall { line_number, heading, length, .. } = finding.wall
-    walked = if is_clockwise { heading.opposite() } else { heading }
-    places = finding.steps_to_hooks(is_clockwise, repeat).map(steps => "{steps}")
-    hooks = if places.is_empty() { "no hooks" } else { "hooks at {places.join(" ")}" }
-    "line {line_number}: {walked.name} {length}, gap 0, {hooks}\n"
-  })
+// Returns the wall's line in the marks. `in_units` writes a number of steps as the user would.
+pub fn Finding.marks_line(
+  self,
+  gap: Text,
+  is_clockwise: Bool,
+  repeat: Repeat,
+  in_units: fn(Int) -> Text,
+) -> Text {
+  walked = if is_clockwise { @wall.heading.opposite() } else { @wall.heading }
+  places = @steps_to_hooks(is_clockwise, repeat).map(steps => in_units(steps))
+  hooks = if places.is_empty() { "no hooks" } else { "hooks at {places.join(" ")}" }
+  "line {@wall.line_number}: {walked.name} {in_units(@wall.length)}, gap {gap}, {hooks}"
+}
 
-  expect marks == expected.join("")
+// Takes the lines of the walls that have a side, in any order, and adds those of the others.
+pub fn marks_for(outline: Outline, side_lines: [Text]) -> Text {
+  var marks = ""
+  for number in outline.walls.map(wall => wall.line_number).sorted() {
+    listed = side_lines.first_where(line => line.starts_with("line {number}:"))
+    marks.add(if listed is some(line) { "{line}\n" } else { "line {number}: no side\n" })
+  }
+
+  marks
+}
+
+// The marks of a room in steps have to list just the hooks that were found in the picture.
+pub fn expect_marks(marks: Text, findings: [Finding], outline: Outline, repeat: Repeat) {
+  lines = findings.map(
+    finding => finding.marks_line("0", outline.is_clockwise, repeat, steps => "{steps}")
+  )
+  expect marks == marks_for(outline, lines)
 }

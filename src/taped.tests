@@ -285,21 +285,11 @@ pub fn Taped.read_picture(self, svg: Text, sides: [Wall]) -> Picture {
 
 // Returns the marks for what was found in a picture.
 pub fn Taped.marks(self, findings: [Finding], repeat: Repeat) -> Text {
-  (floor, is_clockwise) = (@floor(), @outline.is_clockwise)
-  var marks = ""
-  for number in @outline.walls.map(wall => wall.line_number).sorted() {
-    finding = findings.first_where(finding => finding.wall.line_number == number) else {
-      marks.add("line {number}: no side\n")
-      continue
-    }
+  floor = @floor()
+  lines = findings.map(finding => {
+    gap = @number(@stand_off(finding.wall, floor).gap)
+    finding.marks_line(gap, @outline.is_clockwise, repeat, steps => @number(steps * @step))
+  })
 
-    side = finding.wall
-    walked = if is_clockwise { side.heading.opposite() } else { side.heading }
-    (length, gap) = (@number(side.length * @step), @number(@stand_off(side, floor).gap))
-    places = finding.steps_to_hooks(is_clockwise, repeat).map(steps => @number(steps * @step))
-    hooks = if places.is_empty() { "no hooks" } else { "hooks at {places.join(" ")}" }
-    marks.add("line {number}: {walked.name} {length}, gap {gap}, {hooks}\n")
-  }
-
-  marks
+  survey.marks_for(@outline, lines)
 }
