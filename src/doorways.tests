@@ -161,19 +161,12 @@ pub fn Skipping.marks(self, straight_marks: Text) -> Text {
   survey.marks_for(@room.outline, straight_marks.lines().map(line => "{line}"))
 }
 
-// The picture has just this border, and every measured wall to the nearest thousandth of a step.
+// The picture has just this border, and every measured wall.
 pub fn Skipping.expect_picture(self, svg: Text, border: [Point]) {
   (paths, step, first) = (Paths.read(svg), @room.step, border[0])
   first_shown = Point { x: paths.border[0].x - 500, y: paths.border[0].y - 500 }
   expect border == paths.line_from(first_shown)
     .map(square => Point { x: first.x + square.x * step, y: first.y + square.y * step })
 
-  way = if @room.outline.is_clockwise { -1 } else { 1 }
-  walls = @room.walls().sorted_by(wall => way * wall.line_number)
-  expect paths.floor.size == walls.size
-  for index, shown in paths.floor {
-    corner = walls[index].start
-    expect 2 * ((shown.x - first_shown.x) * step - 1000 * (corner.x - first.x)).abs() <= step
-    expect 2 * ((shown.y - first_shown.y) * step - 1000 * (corner.y - first.y)).abs() <= step
-  }
+  @room.expect_walls_shown(paths, first, first_shown)
 }

@@ -4,7 +4,7 @@ import random
 import ./grid { Heading, Point }
 import ./measure { Scale }
 import ./outlines { Floor, Outline }
-import ./pictures { Paths, Picture }
+import ./pictures { Paths }
 import ./repeat { Repeat }
 import ./room { Wall }
 import ./samples
@@ -246,9 +246,22 @@ pub fn Taped.stand_off(self, side: Wall, floor: Floor) -> StandOff {
   found.sorted_by(stand_off => (stand_off.gap, stand_off.line_number))[0]
 }
 
+// The picture has every measured wall, to the nearest thousandth of a step. `shown_at` is where it
+// shows `point`, which may be any point in the model.
+pub fn Taped.expect_walls_shown(self, paths: Paths, point: Point, shown_at: Point) {
+  way = if @outline.is_clockwise { -1 } else { 1 }
+  walls = @walls().sorted_by(wall => way * wall.line_number)
+  expect paths.floor.size == walls.size
+  for index, shown in paths.floor {
+    corner = walls[index].start
+    expect 2 * ((shown.x - shown_at.x) * @step - 1000 * (corner.x - point.x)).abs() <= @step
+    expect 2 * ((shown.y - shown_at.y) * @step - 1000 * (corner.y - point.y)).abs() <= @step
+  }
+}
+
 // Holds a picture's walls to the measured ones, and its border to the margin. Returns the border in
-// the model's squares, with the chalk line for its floor.
-pub fn Taped.read_picture(self, svg: Text, sides: [Wall]) -> Picture {
+// the model's squares.
+pub fn Taped.read_border(self, svg: Text) -> List<Point> {
   (paths, origin, floor) = (Paths.read(svg), @origin(), @floor())
 
   // The room's bounds start less than a step from the model's origin, which is on the border's
@@ -259,16 +272,7 @@ pub fn Taped.read_picture(self, svg: Text, sides: [Wall]) -> Picture {
     y: low.y + (middle.y - 500 - low.y).floor_mod(1000),
   }
 
-  corners = @walls().map(wall => wall.start)
-  first = corners.find_min_by(at => (at.y, at.x)) else panic("it has corners")
-  first_shown = paths.floor.find_min_by(at => (at.y, at.x)) else panic("it has corners")
-  expect paths.floor.size == corners.size
-  for index in 0..corners.size {
-    measured = corners[(first + index) % corners.size]
-    shown = paths.floor[(first_shown + index) % corners.size]
-    expect 2 * ((shown.x - shown_origin.x) * @step - 1000 * (measured.x - origin.x)).abs() <= @step
-    expect 2 * ((shown.y - shown_origin.y) * @step - 1000 * (measured.y - origin.y)).abs() <= @step
-  }
+  @expect_walls_shown(paths, origin, shown_origin)
 
   line = paths.line_from(shown_origin)
   for square in line {
@@ -280,7 +284,7 @@ pub fn Taped.read_picture(self, svg: Text, sides: [Wall]) -> Picture {
     expect is_all_floor(floor, grown, @step + 2 * @margin)
   }
 
-  Picture { floor: sides.map(side => side.start), line }
+  line
 }
 
 // Returns the marks for what was found in a picture.

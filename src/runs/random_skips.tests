@@ -30,8 +30,8 @@ fn expect_run_as_straight(room: Skipping, options: Text) {
     expect ran == plain
   } else {
     expect ran == CommandResult { ..plain, stdout: room.marks(plain.stdout) }
-    picture = straight.read_picture(read_file("plain.svg") else panic("nothing was saved"), [])
-    border = doorways.on_floor(picture.line, straight, corner)
+    line = straight.read_border(read_file("plain.svg") else panic("nothing was saved"))
+    border = doorways.on_floor(line, straight, corner)
     expect room.has_space_for(border)
     room.expect_picture(read_file("out.svg") else panic("nothing was saved"), border)
   }

@@ -4,6 +4,7 @@ import server/scenarios { read_file, run_command, write_file }
 import /src/corners
 import /src/main { printed_by, refused, run_in, tape, with_tool }
 import /src/outlines { Outline }
+import /src/pictures { Picture }
 import /src/samples
 import /src/survey
 import /src/taped { Taped }
@@ -145,7 +146,8 @@ test "a measured room's picture, schedule and marks match the model" (seed: u64)
     }
 
     expect ran.exit_code == 0
-    picture = room.read_picture(read_file("out.svg") else panic("nothing was saved"), sides)
+    line = room.read_border(read_file("out.svg") else panic("nothing was saved"))
+    picture = Picture { floor: sides.map(side => side.start), line }
     chalk_line = Outline { text: "", walls: sides }
     findings = survey.survey(picture, chalk_line, repeat, corners.find_pieces(repeat))
     survey.expect_schedule(ran.stderr, findings, picture)
