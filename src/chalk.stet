@@ -1,7 +1,7 @@
 // Turns a measured outline into the chalk line, which is the room that the border is laid out in.
 import ./grid { Area, Heading, Point }
 import ./measure { Scale }
-import ./room { Leg, Room, RoomError, Walk, Wall }
+import ./room { Leg, Room, OneStepApart, Walk, Wall }
 import ./skips
 import ./squares
 
@@ -12,13 +12,26 @@ pub type Site {
   pub readonly scale: Scale,
 }
 
+// Why the kept squares have no chalk line, and the wall where that's to be mended.
+pub type TooNarrow = nothing_kept | cut_off(line_number: Int) | neck(line_number: Int)
+
+pub TooNarrow is Shown {
+  fn text(self) -> Text {
+    rule = "the floor is too narrow: inside the margin, it has to be in one piece that's at least "
+      + "two steps wide throughout"
+    match self {
+      :nothing_kept => rule
+      :cut_off(line_number) => "line {line_number}: {rule}, but the part by this wall is cut off"
+      :neck(line_number) => "line {line_number}: {rule}, but it narrows by this wall"
+    }
+  }
+}
+
 // The straight walls of a room that's given in steps are their own chalk line.
 pub fn Site.in_steps(outline: Str) -> Site {
   walk = Walk.parse_in_steps(outline)
   straight = skips.straighten(walk)
-  if skips.lowest_refusal_in_steps(straight.refusal, walk.walls) is some(refusal) {
-    fail RoomError.bad_skip(refusal)
-  }
+  if skips.lowest_refusal_in_steps(straight.refusal, walk.walls) is some(refusal) { fail refusal }
 
   step = measure.ticks_per_unit
   walls = walk.walls.map(wall => Wall {
@@ -36,9 +49,7 @@ pub fn Site.measured(outline: Str, scale: Scale) -> Site {
   walls = squares.align_with_grid(walk.walls, straight.walk.walls, scale)
   straight_walls = squares.align_with_grid(straight.walk.walls, straight.walk.walls, scale)
   kept = squares.find_kept(straight_walls, scale)
-  if skips.lowest_refusal(straight.refusal, kept, walls, scale) is some(refusal) {
-    fail RoomError.bad_skip(refusal)
-  }
+  if skips.lowest_refusal(straight.refusal, kept, walls, scale) is some(refusal) { fail refusal }
 
   Site { room: chalk_line(kept, straight_walls, scale, walk.is_clockwise), walls, scale }
 }
@@ -47,19 +58,21 @@ fn chalk_line(kept: [Area], walls: [Wall], scale: Scale, is_clockwise: Bool) -> 
   pieces = join_corners(find_corners(kept))
     .map(corners => Piece(corners, walls, scale))
     .sorted_by(piece => (-piece.count_squares(), piece.lowest_line()))
-  Piece { corners, legs } = pieces.first() else fail RoomError.no_chalk_line(:nothing_kept)
+  Piece { corners, legs } = pieces.first() else fail TooNarrow.nothing_kept
   if pieces[1..].map(piece => piece.lowest_line()).min() is some(line_number) {
-    fail RoomError.no_chalk_line(:cut_off(line_number))
+    fail TooNarrow.cut_off(line_number)
   }
 
   // The layout breaks ties by the walls' order, so the sides begin where the walls do.
   first = legs.find_min_by(leg => if is_clockwise { -leg.line_number } else { leg.line_number })
     else panic("a chalk line has sides")
 
-  Room(corners[first], legs[first..] + legs[..first], is_clockwise) catch e {
-    :too_narrow(line_number, _) = e else panic("the sides of one piece never meet")
-    fail RoomError.no_chalk_line(:neck(line_number))
+  walk = Walk(corners[first], legs[first..] + legs[..first], is_clockwise) catch _ {
+    panic("the sides of one piece never meet")
   }
+
+  // A neck is a single square, which the tracks of the sides around it would have to share.
+  Room.of(walk) catch OneStepApart(sides) { fail TooNarrow.neck(sides.first_line) }
 }
 
 // Kept squares that are joined edge to edge. A side leads on from each corner, counterclockwise.

@@ -6,13 +6,13 @@ import ./taped { Taped }
 // Gives each side's line number, heading and length in steps.
 fn summary(outline: Text, step: Int, margin: Int = 0) -> Text {
   scale = Scale { step: step * measure.ticks_per_unit, margin: margin * measure.ticks_per_unit }
-  site = Site.measured(outline, scale) catch :no_chalk_line(_) { return "too narrow" }
+  site = Site.measured(outline, scale) catch TooNarrow(_) { return "too narrow" }
   site.room.walls.map(side => "{side.line_number}: {side.heading.name} {side.length}").join(", ")
 }
 
 fn expect_too_narrow(room: Taped) {
   _ = Site.measured(room.text(), room.scale()) catch e {
-    (message, lines) = (e.message(), room.lines_to_blame())
+    (message, lines) = ("{e}", room.lines_to_blame())
     expect message.contains("too narrow")
     expect message.count("line") == min(lines.size, 1)
     expect lines.is_empty() or lines.any(line => message.starts_with("line {line}: "))
@@ -61,7 +61,7 @@ test "with any margin, the sides take different numbers, in the walls' order" (s
   outline = Outline.walked(corners, edit rng)
   for _ in 0..30 {
     scale = Scale { step: 2500 * rng.between(1, 24), margin: 2500 * rng.between(0, 32) }
-    site = Site.measured(outline.text, scale) catch :no_chalk_line(_) { continue }
+    site = Site.measured(outline.text, scale) catch TooNarrow(_) { continue }
     numbers = site.room.walls.map(side => side.line_number)
     expect numbers == site.walls.map(wall => wall.line_number).filter(number => numbers.has(number))
   }
@@ -109,7 +109,7 @@ test "the chalk line may not be empty, fall apart, or narrow to a step or a poin
 fn refusal_of(outline: Text, is_measured: Bool) -> Text {
   scale = Scale { step: measure.ticks_per_unit, margin: 0 }
   _ = (if is_measured { Site.measured(outline, scale) } else { Site.in_steps(outline) }) catch e {
-    return e.message()
+    return "{e}"
   }
 
   "accepted"

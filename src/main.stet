@@ -53,10 +53,8 @@ fn read_site(outline: Str, options: Options) -> Site {
 fn run(options: Options) {
   drawing = read_input(options.repeat, options.out)
   outline = read_input(options.room, options.out)
-  repeat = Repeat.parse(drawing) catch e { fail Failure.bad_input("in the repeat, {e.message()}") }
-  site = read_site(outline, options) catch e {
-    fail Failure.bad_input("in the room, {e.message()}")
-  }
+  repeat = Repeat.parse(drawing) catch e { fail Failure.bad_input("in the repeat, {e}") }
+  site = read_site(outline, options) catch e { fail Failure.bad_input("in the room, {e}") }
 
   sides = layout.plan(site.room, repeat, corners.find_pieces(repeat))
   line = border.trace_line(sides, repeat)

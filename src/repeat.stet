@@ -25,16 +25,18 @@ pub type RepeatError =
   | ends_not_level
   | no_hook
 
-pub fn RepeatError.message(self) -> Text {
-  match self {
-    :bad_character(place) => "{place.describe()}: expected +, -, |, a dot or a space"
-    :off_grid(place) =>
-      "{place.describe()}: this is off the grid, whose points are two characters apart"
-    :touches_itself(place) => "{place.describe()}: the line touches itself"
-    :not_one_line => "the drawing has to be one unbroken line with two ends"
-    :ends_not_at_edges => "the line has to start at the left edge and end at the right edge"
-    :ends_not_level => "the line has to end on the row where it starts"
-    :no_hook => "the line is straight, so there's no hook"
+pub RepeatError is Shown {
+  fn text(self) -> Text {
+    match self {
+      :bad_character(place) => "{place.describe()}: expected +, -, |, a dot or a space"
+      :off_grid(place) =>
+        "{place.describe()}: this is off the grid, whose points are two characters apart"
+      :touches_itself(place) => "{place.describe()}: the line touches itself"
+      :not_one_line => "the drawing has to be one unbroken line with two ends"
+      :ends_not_at_edges => "the line has to start at the left edge and end at the right edge"
+      :ends_not_level => "the line has to end on the row where it starts"
+      :no_hook => "the line is straight, so there's no hook"
+    }
   }
 }
 

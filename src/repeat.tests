@@ -5,7 +5,7 @@ import ./samples
 fn spelled(moves: [Heading]) -> Text { moves.map(move => "{move.name[..1]}").join("") }
 
 fn refusal(drawing: Str) -> Text {
-  _ = Repeat.parse(drawing) catch e { return e.message() }
+  _ = Repeat.parse(drawing) catch e { return "{e}" }
   "accepted"
 }
 

@@ -2,7 +2,6 @@
 // A line may end with "skip".
 import ./grid { Area, Heading, Point, find_overlap }
 import ./measure { Step }
-import ./skips { Refusal }
 
 const max_steps_round = 1_000_000  // An outline that's longer probably mixes units.
 
@@ -30,65 +29,61 @@ pub type Walk {
 // A walk that's in steps, and in which the walls' tracks only touch at their corners too.
 pub type Room { pub readonly walls: List<Wall>, pub readonly is_clockwise: Bool }
 
-// Why the squares that keep the margin have no chalk line, and the wall where that's to be mended.
-pub type Narrowing = nothing_kept | cut_off(line_number: Int) | neck(line_number: Int)
+// Two walls touch or cross, so they aren't a Walk. In both of these, the lower line comes first.
+pub data WallsMeet { first_line: Int, second_line: Int }
+
+pub WallsMeet is Shown {
+  fn text(self) -> Text {
+    "the walls on lines {@first_line} and {@second_line} run into each other"
+  }
+}
+
+// Two walls need the same square for their tracks, so they aren't a Room.
+pub data OneStepApart { first_line: Int, second_line: Int }
+
+pub OneStepApart is Shown {
+  fn text(self) -> Text {
+    "the walls on lines {@first_line} and {@second_line} are one step apart, so the line would "
+      + "touch itself"
+  }
+}
 
 pub type RoomError =
   | bad_wall(line_number: Int)
   | wall_too_long(line_number: Int)
   | no_walls
   | not_closed(gap: Point)
-  | walls_meet(first_line: Int, second_line: Int)
   | too_many_steps
-  | too_narrow(first_line: Int, second_line: Int)
   | bad_measured_wall(line_number: Int)
   | measured_not_closed(gap: Point)
   | too_many_measured_steps
   | too_many_ticks
-  | no_chalk_line(Narrowing)
-  | bad_skip(Refusal)
 
-pub fn RoomError.message(self) -> Text {
-  match self {
-    :bad_wall(line_number) => describe_bad_line(line_number, "a whole number of steps above 0")
-    :wall_too_long(line_number) =>
-      "line {line_number}: this wall is too long, since the whole outline may be at most "
-        + "{max_steps_round.with_commas()} steps round"
-    :no_walls => "there are no walls"
-    :not_closed(gap) => describe_miss(gap, steps => steps.with_noun("step", "steps"))
-    :walls_meet(first, second) => "the walls on lines {first} and {second} run into each other"
-    :too_many_steps =>
-      "the outline is too long, at more than {max_steps_round.with_commas()} steps round, so check "
+pub RoomError is Shown {
+  fn text(self) -> Text {
+    match self {
+      :bad_wall(line_number) => describe_bad_line(line_number, "a whole number of steps above 0")
+      :wall_too_long(line_number) =>
+        "line {line_number}: this wall is too long, since the whole outline may be at most "
+          + "{max_steps_round.with_commas()} steps round"
+      :no_walls => "there are no walls"
+      :not_closed(gap) => describe_miss(gap, steps => steps.with_noun("step", "steps"))
+      :too_many_steps => "the outline is too long, at more than {max_steps_round.with_commas()} steps round, so check "
         + "that its lengths are in grid steps"
-    :too_narrow(first, second) =>
-      "the walls on lines {first} and {second} are one step apart, so the line would touch itself"
-    :bad_measured_wall(line_number) =>
-      describe_bad_line(line_number, "a length above 0 with three decimals at most")
-    :measured_not_closed(gap) => describe_miss(gap, ticks => measure.describe(ticks))
-    :too_many_measured_steps =>
-      "the outline is too long, at more than {max_steps_round.with_commas()} steps round, so check "
+      :bad_measured_wall(line_number) =>
+        describe_bad_line(line_number, "a length above 0 with three decimals at most")
+      :measured_not_closed(gap) => describe_miss(gap, ticks => measure.describe(ticks))
+      :too_many_measured_steps => "the outline is too long, at more than {max_steps_round.with_commas()} steps round, so check "
         + "that it's in the same unit as --step"
-    :too_many_ticks =>
-      "the outline is too long, at more than {measure.describe(measure.max_ticks)} round"
-    :no_chalk_line(narrowing) => narrowing.message()
-    :bad_skip(refusal) =>
-      "line {refusal.line_number}: can't skip this wall: {refusal.problem.message}"
+      :too_many_ticks =>
+        "the outline is too long, at more than {measure.describe(measure.max_ticks)} round"
+    }
   }
 }
 
 fn describe_bad_line(line_number: Int, length: Str) -> Text {
   "line {line_number}: expected north, south, east or west, and then {length}, "
     + `which "skip" may follow`
-}
-
-fn Narrowing.message(self) -> Text {
-  rule = "the floor is too narrow: inside the margin, it has to be in one piece that's at least "
-    + "two steps wide throughout"
-  match self {
-    :nothing_kept => rule
-    :cut_off(line_number) => "line {line_number}: {rule}, but the part by this wall is cut off"
-    :neck(line_number) => "line {line_number}: {rule}, but it narrows by this wall"
-  }
 }
 
 fn describe_miss(offset: Point, describe_length: fn(Int) -> Text) -> Text {
@@ -151,23 +146,18 @@ fn Walk.of(legs: [Leg]) -> Walk {
 pub fn Walk.new(start: Point, legs: [Leg], is_clockwise: Bool) -> Walk {
   walls = build_walls(start, legs)
   if find_meeting_walls(walls) is some((a, b)) {
-    (first, second) = line_numbers(walls[a], walls[b])
-    fail RoomError.walls_meet(first, second)
+    (first_line, second_line) = line_numbers(walls[a], walls[b])
+    fail WallsMeet { first_line, second_line }
   }
 
   Walk { walls, is_clockwise }
 }
 
-// Takes a leg for each wall, counterclockwise from `start` and back to it.
-pub fn Room.new(start: Point, legs: [Leg], is_clockwise: Bool) -> Room {
-  Room.of(Walk(start, legs, is_clockwise))
-}
-
 pub fn Room.of(take walk: Walk) -> Room {
   Walk { walls, is_clockwise } = take walk
-  if find_narrow_gap(walls) is some((a, b)) {
-    (first, second) = line_numbers(walls[a], walls[b])
-    fail RoomError.too_narrow(first, second)
+  if find_one_step_apart(walls) is some((a, b)) {
+    (first_line, second_line) = line_numbers(walls[a], walls[b])
+    fail OneStepApart { first_line, second_line }
   }
 
   Room { walls, is_clockwise }
@@ -293,7 +283,7 @@ fn find_meeting_walls(walls: [Wall]) -> (Int, Int)? {
   find_overlap(walls.map(wall => wall.area()))
 }
 
-fn find_narrow_gap(walls: [Wall]) -> (Int, Int)? {
+fn find_one_step_apart(walls: [Wall]) -> (Int, Int)? {
   if walls.find_where(wall => wall.track_start() == wall.track_end()) is some(index) {
     return ((index - 1).floor_mod(walls.size), (index + 1) % walls.size)
   }

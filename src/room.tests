@@ -12,7 +12,7 @@ fn summary(outline: Str) -> Text {
 }
 
 fn refusal(outline: Str) -> Text {
-  _ = Room.parse(outline) catch e { return e.message() }
+  _ = Room.parse(outline) catch e { return "{e}" }
   "accepted"
 }
 
@@ -62,7 +62,7 @@ test "walls may not double back, cross or touch" {
     == "the walls on lines 1 and 4 run into each other"
   expect Room.parse(
     "east 2\nnorth 2\neast 2\nnorth 2\nwest 2\nsouth 2\nwest 2\nsouth 2"
-  ) fails RoomError.walls_meet(_, _)
+  ) fails WallsMeet { .. }
 }
 
 test "a slot or a passage that's one step wide has no room for the line" {
@@ -70,7 +70,7 @@ test "a slot or a passage that's one step wide has no room for the line" {
     == "the walls on lines 4 and 6 are one step apart, so the line would touch itself"
   expect Room.parse(
     "east 9\nnorth 4\nwest 4\nsouth 3\nwest 1\nnorth 3\nwest 4\nsouth 4"
-  ) fails RoomError.too_narrow(1, 4)
+  ) fails OneStepApart { first_line: 1, second_line: 4 }
   expect refusal("east 2\nnorth 2\nwest 2\nsouth 2") == "accepted"
 }
 
@@ -81,8 +81,8 @@ fn expect_judged_fairly(corners: [Point], edit rng: random.Rng) {
       outline = Outline.walked(ordered, edit rng)
       outline.expect_read_as(Room.parse(outline.text).walls)
     }
-    :walls_meet => expect Room.parse(outlines.text_of(corners)) fails RoomError.walls_meet(_, _)
-    :too_narrow => expect Room.parse(outlines.text_of(corners)) fails RoomError.too_narrow(_, _)
+    :walls_meet => expect Room.parse(outlines.text_of(corners)) fails WallsMeet { .. }
+    :too_narrow => expect Room.parse(outlines.text_of(corners)) fails OneStepApart { .. }
   }
 }
 
@@ -114,7 +114,7 @@ test "a room is refused just when its walls meet or it's too narrow" (seed: u64)
 
 fn measured_refusal(outline: Str, step: Str = "1") -> Text {
   ticks = measure.parse(step)
-  _ = Walk.parse_measured(outline, ticks) catch RoomError(e) { return e.message() }
+  _ = Walk.parse_measured(outline, ticks) catch e { return "{e}" }
   "accepted"
 }
 

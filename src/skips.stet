@@ -14,6 +14,12 @@ pub table Problem  | message: Str {
 
 pub data Refusal { line_number: Int, problem: Problem }
 
+pub Refusal is Shown {
+  fn text(self) -> Text {
+    "line {@line_number}: can't skip this wall: {@problem.message}"
+  }
+}
+
 // The outline once every skip that it allows has been carried out, and the lowest of the others.
 pub data Straightened { walk: Walk, refusal: Refusal? }
 
