@@ -72,7 +72,8 @@ test "a room in whole steps with no margin is its own chalk line" (seed: u64) {
   outline = samples.random_room(edit rng)
   site = Site.measured(outline.text, Scale { step: measure.ticks_per_unit, margin: 0 })
   outline.expect_read_as(site.room.walls)
-  expect site.room.walls[0].line_number == Walk.parse_in_steps(outline.text).walls[0].line_number
+  expect site.room.walls[0].line_number
+    == room_reader.read_in_steps(outline.text).walls[0].line_number
 }
 
 test "a recess is passed by unless two squares fit across it" {

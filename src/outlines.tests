@@ -1,4 +1,4 @@
-// Outlines whose meaning is known without `Room.parse`, since they're made from a room's corners.
+// Outlines whose meaning is known without room_reader.stet, since they're made from corners.
 import random
 import ./drawings { heading_between }
 import ./grid { Area, Heading, Point }

@@ -1,9 +1,9 @@
 import random
-import ./room { Walk }
+import ./room_reader
 import ./taped { Taped }
 
 fn aligned_walls(outline: Text, scale: Scale) -> List<Wall> {
-  walls = Walk.parse_measured(outline, scale.step).walls
+  walls = room_reader.read_measured(outline, scale.step).walls
   align_with_grid(walls, walls, scale)
 }
 

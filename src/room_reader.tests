@@ -1,18 +1,20 @@
 import random
 import ./drawings
 import ./outlines { Outline, Verdict }
+import ./grid { Area }
+import ./room { OneStepApart, Room, WallsMeet }
 import ./samples
 
-fn Room.parse(outline: Str) -> Room { Room.of(Walk.parse_in_steps(outline)) }
+fn read_room(outline: Str) -> Room { Room.of(read_in_steps(outline)) }
 
 fn summary(outline: Str) -> Text {
-  Room.parse(outline).walls
+  read_room(outline).walls
     .map(wall => "{wall.line_number}: {wall.heading.name} {wall.length} {wall.last_corner.name}")
     .join(", ")
 }
 
 fn refusal(outline: Str) -> Text {
-  _ = Room.parse(outline) catch e { return "{e}" }
+  _ = read_room(outline) catch e { return "{e}" }
   "accepted"
 }
 
@@ -34,7 +36,7 @@ test "a wall may be given in parts, among comments and blank lines" {
 
 test "a wall needs a direction and a length" {
   line = each("east", "up 3", "east 0", "east -3", "east 2.5", "east 3 4")
-  expect Room.parse("north 1\n{line}") fails RoomError.bad_wall(2)
+  expect read_room("north 1\n{line}") fails ReadError.bad_wall(2)
 }
 
 test "a length in steps that's too large to add up is refused at its line" {
@@ -60,7 +62,7 @@ test "walls may not double back, cross or touch" {
   expect refusal("east 5\nwest 5") == "the walls on lines 1 and 2 run into each other"
   expect refusal("east 4\nnorth 2\nwest 2\nsouth 4\nwest 2\nnorth 2")
     == "the walls on lines 1 and 4 run into each other"
-  expect Room.parse(
+  expect read_room(
     "east 2\nnorth 2\neast 2\nnorth 2\nwest 2\nsouth 2\nwest 2\nsouth 2"
   ) fails WallsMeet { .. }
 }
@@ -68,7 +70,7 @@ test "walls may not double back, cross or touch" {
 test "a slot or a passage that's one step wide has no room for the line" {
   expect refusal("east 9\nnorth 4\nwest 4\nnorth 3\nwest 1\nsouth 3\nwest 4\nsouth 4")
     == "the walls on lines 4 and 6 are one step apart, so the line would touch itself"
-  expect Room.parse(
+  expect read_room(
     "east 9\nnorth 4\nwest 4\nsouth 3\nwest 1\nnorth 3\nwest 4\nsouth 4"
   ) fails OneStepApart { first_line: 1, second_line: 4 }
   expect refusal("east 2\nnorth 2\nwest 2\nsouth 2") == "accepted"
@@ -79,10 +81,10 @@ fn expect_judged_fairly(corners: [Point], edit rng: random.Rng) {
     :good => {
       ordered = if outlines.is_counterclockwise(corners) { corners } else { corners.reversed() }
       outline = Outline.walked(ordered, edit rng)
-      outline.expect_read_as(Room.parse(outline.text).walls)
+      outline.expect_read_as(read_room(outline.text).walls)
     }
-    :walls_meet => expect Room.parse(outlines.text_of(corners)) fails WallsMeet { .. }
-    :too_narrow => expect Room.parse(outlines.text_of(corners)) fails OneStepApart { .. }
+    :walls_meet => expect read_room(outlines.text_of(corners)) fails WallsMeet { .. }
+    :too_narrow => expect read_room(outlines.text_of(corners)) fails OneStepApart { .. }
   }
 }
 
@@ -114,12 +116,12 @@ test "a room is refused just when its walls meet or it's too narrow" (seed: u64)
 
 fn measured_refusal(outline: Str, step: Str = "1") -> Text {
   ticks = measure.parse(step)
-  _ = Walk.parse_measured(outline, ticks) catch e { return "{e}" }
+  _ = read_measured(outline, ticks) catch e { return "{e}" }
   "accepted"
 }
 
 test "a measured outline is read exactly, however narrow it is" {
-  walk = Walk.parse_measured("north 0.1\nnorth 0.2\neast 0.001\nsouth 0.3\nwest 0.001", 10_000)
+  walk = read_measured("north 0.1\nnorth 0.2\neast 0.001\nsouth 0.3\nwest 0.001", 10_000)
   expect walk.is_clockwise
   expect walk.walls.map(wall => (wall.line_number, wall.length))
     == [(5, 10), (4, 3000), (3, 10), (1, 3000)]
@@ -127,7 +129,7 @@ test "a measured outline is read exactly, however narrow it is" {
 
 test "a measured wall needs a direction and a length above 0" {
   line = each("east", "up 3", "east 0.000", "east -3", "east 2.", "east 0.0005", "east 3 4")
-  expect Walk.parse_measured("north 1\n{line}", 10) fails RoomError.bad_measured_wall(2)
+  expect read_measured("north 1\n{line}", 10) fails ReadError.bad_measured_wall(2)
 }
 
 test "a measured outline has to close exactly, and not run into itself" {
@@ -155,15 +157,15 @@ test "skip on any part of a wall marks all of it, in either case" {
   (part, word) = (each(0, 1, 5), each("skip", "SKIP", "Skip# the door"))
   var lines: List<Text> = ["east 1", "east 2", "north 3 # skip", "west 6", "south 3", "east 3"]
   lines[part].add(" {word}")
-  walls = Walk.parse_measured(lines.join("\n"), 10_000).walls
+  walls = read_measured(lines.join("\n"), 10_000).walls
   expect walls.map(wall => (wall.line_number, wall.is_skipped))
     == [(1, true), (3, false), (4, false), (5, false)]
 }
 
 test "any other word after a length is a mistake" {
   line = each("east 3 door", "east 3 skips", "east 3 skip skip", "east 3skip", "east skip", "skip")
-  expect Room.parse("north 1\n{line}") fails RoomError.bad_wall(2)
-  expect Walk.parse_measured("north 1\n{line}", 10) fails RoomError.bad_measured_wall(2)
+  expect read_room("north 1\n{line}") fails ReadError.bad_wall(2)
+  expect read_measured("north 1\n{line}", 10) fails ReadError.bad_measured_wall(2)
 }
 
 test "whatever is wrong with a line, it's told every word that it may have" {
