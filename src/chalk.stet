@@ -30,7 +30,7 @@ pub TooNarrow is Shown {
 
 // The straight walls of a room that's given in steps are their own chalk line.
 pub fn Site.in_steps(outline: Str) -> Site {
-  walk = room_reader.read_in_steps(outline)
+  walk = room_reader.parse(outline, :steps)
   straight = skips.straighten(walk)
   if skips.lowest_refusal_in_steps(straight.refusal, walk.walls) is some(refusal) { fail refusal }
 
@@ -45,7 +45,7 @@ pub fn Site.in_steps(outline: Str) -> Site {
 }
 
 pub fn Site.measured(outline: Str, scale: Scale) -> Site {
-  walk = room_reader.read_measured(outline, scale.step)
+  walk = room_reader.parse(outline, :ticks(scale.step))
   straight = skips.straighten(walk)
   walls = squares.align_with_grid(walk.walls, straight.walk.walls, scale)
   straight_walls = squares.align_with_grid(straight.walk.walls, straight.walk.walls, scale)

@@ -73,7 +73,7 @@ test "a room in whole steps with no margin is its own chalk line" (seed: u64) {
   site = Site.measured(outline.text, Scale { step: measure.ticks_per_unit, margin: 0 })
   outline.expect_read_as(site.room.walls)
   expect site.room.walls[0].line_number
-    == room_reader.read_in_steps(outline.text).walls[0].line_number
+    == room_reader.parse(outline.text, :steps).walls[0].line_number
 }
 
 test "a recess is passed by unless two squares fit across it" {

@@ -6,136 +6,96 @@ import ./room { Leg, Walk }
 
 const max_steps_round = 1_000_000  // An outline that's longer probably mixes units.
 
+// What an outline's lengths are read as. They're in ticks if they were measured with a tape.
+pub type Unit = steps | ticks(per_step: Step)
+
 pub type ReadError =
-  | bad_wall(line_number: Int)
-  | wall_too_long(line_number: Int)
+  | bad_line(line_number: Int, unit: Unit)
   | no_walls
-  | not_closed(gap: Point)
-  | too_many_steps
-  | bad_measured_wall(line_number: Int)
-  | measured_not_closed(gap: Point)
-  | too_many_measured_steps
-  | too_many_ticks
+  | not_closed(miss: Point, unit: Unit)
+  | too_many_steps(Unit)
+  | wall_too_long(line_number: Int)  // only in steps
+  | too_many_ticks                   // only in ticks
 
-pub ReadError is Shown {
-  fn text(self) -> Text {
-    match self {
-      :bad_wall(line_number) => describe_bad_line(line_number, "a whole number of steps above 0")
-      :wall_too_long(line_number) =>
-        "line {line_number}: this wall is too long, since the whole outline may be at most "
-          + "{max_steps_round.with_commas()} steps round"
-      :no_walls => "there are no walls"
-      :not_closed(gap) => describe_miss(gap, steps => steps.with_noun("step", "steps"))
-      :too_many_steps => "the outline is too long, at more than {max_steps_round.with_commas()} steps round, so check "
-        + "that its lengths are in grid steps"
-      :bad_measured_wall(line_number) =>
-        describe_bad_line(line_number, "a length above 0 with three decimals at most")
-      :measured_not_closed(gap) => describe_miss(gap, ticks => measure.describe(ticks))
-      :too_many_measured_steps => "the outline is too long, at more than {max_steps_round.with_commas()} steps round, so check "
-        + "that it's in the same unit as --step"
-      :too_many_ticks =>
-        "the outline is too long, at more than {measure.describe(measure.max_ticks)} round"
-    }
-  }
-}
-
-fn describe_bad_line(line_number: Int, length: Str) -> Text {
-  "line {line_number}: expected north, south, east or west, and then {length}, "
-    + `which "skip" may follow`
-}
-
-fn describe_miss(offset: Point, describe_length: fn(Int) -> Text) -> Text {
-  var parts = List<Text>()
-  for heading in Heading.all {
-    length = offset.distance_toward(heading)
-    if length > 0 { parts.push("{describe_length(length)} {heading.name}") }
-  }
-
-  "the outline ends {parts.join(" and ")} of where it starts"
-}
-
-pub fn read_in_steps(outline: Str) -> Walk {
-  legs = parse_legs(outline, parse_leg_in_steps)
-  if find_miss(legs) is some(gap) { fail ReadError.not_closed(gap) }
+// The walk's positions and lengths are in `unit`. Each of these calls may refuse the outline, and
+// NOTES.md gives their order.
+pub fn parse(outline: Str, unit: Unit) -> Walk {
+  legs = parse_legs(outline, unit)
+  steps_round = count_steps_round(legs, unit)
+  if find_miss(legs) is some(miss) { fail ReadError.not_closed(miss, unit) }
 
   walk = walk_along(legs)
-  if legs.sum(leg => leg.length) > max_steps_round { fail ReadError.too_many_steps }
+  if steps_round > max_steps_round { fail ReadError.too_many_steps(unit) }
   walk
 }
 
-// The walls' positions and lengths are in ticks.
-pub fn read_measured(outline: Str, step: Step) -> Walk {
-  legs = parse_legs(outline, parse_measured_leg)
-
-  // Within this limit, no position in the room can overflow.
-  var ticks_round = 0
-  for leg in legs {
-    ticks_round += leg.length
-    if ticks_round > measure.max_ticks { fail ReadError.too_many_ticks }
-  }
-
-  if find_miss(legs) is some(gap) { fail ReadError.measured_not_closed(gap) }
-
-  walk = walk_along(legs)
-  if ticks_round.ceil_div(step) > max_steps_round { fail ReadError.too_many_measured_steps }
-  walk
-}
-
-// Returns where the walk ends, unless that's where it starts.
-fn find_miss(legs: [Leg]) -> Point? {
-  gap = Point {
-    x: legs.sum(leg => leg.heading.dx * leg.length),
-    y: legs.sum(leg => leg.heading.dy * leg.length),
-  }
-
-  if gap == Point { x: 0, y: 0 } { none } else { gap }
-}
-
-fn parse_legs(outline: Str, parse_leg: fn(Str, Int) -> Leg fails ReadError) -> List<Leg> {
+fn parse_legs(outline: Str, unit: Unit) -> List<Leg> {
   var legs = List<Leg>()
   for index, line in outline.lines() {
     (content, _) = line.cut('#')
     if content.is_blank() { continue }
-    legs.push(parse_leg(content, index + 1))
+    legs.push(parse_leg(content, index + 1, unit))
   }
 
   if legs.is_empty() { fail ReadError.no_walls }
   legs
 }
 
-// Returns a line's heading, its number, and whether it says to skip the wall.
-fn split_leg(text: Str) -> (Heading, Str, Bool)? {
+fn parse_leg(text: Str, line_number: Int, unit: Unit) -> Leg {
+  bad_line = ReadError.bad_line(line_number, unit)
   (direction, number, is_skipped) = match text.words().list() {
     [first, second] => (first, second, false)
     [first, second, third] if third.lower_ascii() == "skip" => (first, second, true)
-    else => return none
+    else => fail bad_line
   }
 
-  (try Heading.from_name(direction.lower_ascii()), number, is_skipped)
-}
-
-fn parse_leg_in_steps(text: Str, line_number: Int) -> Leg {
-  (heading, number, is_skipped) = split_leg(text) else fail ReadError.bad_wall(line_number)
-  if not measure.are_digits(number) { fail ReadError.bad_wall(line_number) }
-
-  // With 32-bit lengths, no position in the room can overflow.
-  length = number.parse_digits(10) else fail ReadError.wall_too_long(line_number)
-  if length > i32.max_value() { fail ReadError.wall_too_long(line_number) }
-  if length == 0 { fail ReadError.bad_wall(line_number) }
+  heading = Heading.from_name(direction.lower_ascii()) else fail bad_line
+  length = parse_length(number, line_number, unit) else fail bad_line
+  if length == 0 { fail bad_line }
   Leg { line_number, heading, length, is_skipped }
 }
 
-fn parse_measured_leg(text: Str, line_number: Int) -> Leg {
-  (heading, number, is_skipped) = split_leg(text) else fail ReadError.bad_measured_wall(line_number)
-  length = measure.parse(number) catch problem {
-    match problem {
-      :malformed => fail ReadError.bad_measured_wall(line_number)
-      :too_large => fail ReadError.too_many_ticks
+// Returns none if the number is malformed. This and `count_steps_round` hold all that differs
+// between the units' limits. No position in the room may overflow, so in steps each length has to
+// fit in 32 bits, and in ticks the lengths' sum has a limit.
+fn parse_length(number: Str, line_number: Int, unit: Unit) -> Int? {
+  match unit {
+    :steps => {
+      if not measure.are_digits(number) { return none }
+      steps = number.parse_digits(10) else fail ReadError.wall_too_long(line_number)
+      if steps > i32.max_value() { fail ReadError.wall_too_long(line_number) }
+      steps
+    }
+    :ticks(_) => measure.parse(number) catch problem {
+      match problem {
+        :malformed => return none
+        :too_large => fail ReadError.too_many_ticks
+      }
     }
   }
+}
 
-  if length == 0 { fail ReadError.bad_measured_wall(line_number) }
-  Leg { line_number, heading, length, is_skipped }
+// Part of a step counts as a whole one.
+fn count_steps_round(legs: [Leg], unit: Unit) -> Int {
+  :ticks(per_step) = unit else return legs.sum(leg => leg.length)
+
+  var ticks = 0
+  for leg in legs {
+    ticks += leg.length
+    if ticks > measure.max_ticks { fail ReadError.too_many_ticks }
+  }
+
+  ticks.ceil_div(per_step)
+}
+
+// Returns where the walk ends, unless that's where it starts.
+fn find_miss(legs: [Leg]) -> Point? {
+  miss = Point {
+    x: legs.sum(leg => leg.heading.dx * leg.length),
+    y: legs.sum(leg => leg.heading.dy * leg.length),
+  }
+
+  if miss == Point { x: 0, y: 0 } { none } else { miss }
 }
 
 fn walk_along(legs: [Leg]) -> Walk {
@@ -179,4 +139,50 @@ fn turns_clockwise(legs: [Leg]) -> Bool {
 
 fn walked_back(legs: [Leg]) -> List<Leg> {
   legs.reversed().map(leg => Leg { ..leg, heading: leg.heading.opposite() })
+}
+
+pub ReadError is Shown {
+  fn text(self) -> Text {
+    limit = "{max_steps_round.with_commas()} steps round"
+    match self {
+      :bad_line(line_number, unit) =>
+        "line {line_number}: expected north, south, east or west, and then {wanted_length(unit)}, "
+          + `which "skip" may follow`
+      :no_walls => "there are no walls"
+      :not_closed(miss, unit) => "the outline ends {describe_miss(miss, unit)} of where it starts"
+      :too_many_steps(unit) =>
+        "the outline is too long, at more than {limit}, so check that {what_to_check(unit)}"
+      :wall_too_long(line_number) =>
+        "line {line_number}: this wall is too long, since the whole outline may be at most {limit}"
+      :too_many_ticks =>
+        "the outline is too long, at more than {measure.describe(measure.max_ticks)} round"
+    }
+  }
+}
+
+table wanted_length(unit: Unit) -> Str {
+  :steps    => "a whole number of steps above 0"
+  :ticks(_) => "a length above 0 with three decimals at most"
+}
+
+table what_to_check(unit: Unit) -> Str {
+  :steps    => "its lengths are in grid steps"
+  :ticks(_) => "it's in the same unit as --step"
+}
+
+fn describe_miss(miss: Point, unit: Unit) -> Text {
+  var parts = List<Text>()
+  for heading in Heading.all {
+    length = miss.distance_toward(heading)
+    if length > 0 { parts.push("{describe_length(length, unit)} {heading.name}") }
+  }
+
+  parts.join(" and ")
+}
+
+fn describe_length(length: Int, unit: Unit) -> Text {
+  match unit {
+    :steps => length.with_noun("step", "steps")
+    :ticks(_) => measure.describe(length)
+  }
 }

@@ -1,11 +1,11 @@
 import random
 import ./drawings
-import ./outlines { Outline, Verdict }
 import ./grid { Area }
+import ./outlines { Outline, Verdict }
 import ./room { OneStepApart, Room, WallsMeet }
 import ./samples
 
-fn read_room(outline: Str) -> Room { Room.of(read_in_steps(outline)) }
+fn read_room(outline: Str) -> Room { Room.of(parse(outline, :steps)) }
 
 fn summary(outline: Str) -> Text {
   read_room(outline).walls
@@ -36,7 +36,7 @@ test "a wall may be given in parts, among comments and blank lines" {
 
 test "a wall needs a direction and a length" {
   line = each("east", "up 3", "east 0", "east -3", "east 2.5", "east 3 4")
-  expect read_room("north 1\n{line}") fails ReadError.bad_wall(2)
+  expect read_room("north 1\n{line}") fails ReadError.bad_line(2, :steps)
 }
 
 test "a length in steps that's too large to add up is refused at its line" {
@@ -116,12 +116,12 @@ test "a room is refused just when its walls meet or it's too narrow" (seed: u64)
 
 fn measured_refusal(outline: Str, step: Str = "1") -> Text {
   ticks = measure.parse(step)
-  _ = read_measured(outline, ticks) catch e { return "{e}" }
+  _ = parse(outline, :ticks(ticks)) catch e { return "{e}" }
   "accepted"
 }
 
 test "a measured outline is read exactly, however narrow it is" {
-  walk = read_measured("north 0.1\nnorth 0.2\neast 0.001\nsouth 0.3\nwest 0.001", 10_000)
+  walk = parse("north 0.1\nnorth 0.2\neast 0.001\nsouth 0.3\nwest 0.001", :ticks(10_000))
   expect walk.is_clockwise
   expect walk.walls.map(wall => (wall.line_number, wall.length))
     == [(5, 10), (4, 3000), (3, 10), (1, 3000)]
@@ -129,7 +129,7 @@ test "a measured outline is read exactly, however narrow it is" {
 
 test "a measured wall needs a direction and a length above 0" {
   line = each("east", "up 3", "east 0.000", "east -3", "east 2.", "east 0.0005", "east 3 4")
-  expect read_measured("north 1\n{line}", 10) fails ReadError.bad_measured_wall(2)
+  expect parse("north 1\n{line}", :ticks(10)) fails ReadError.bad_line(2, :ticks(10))
 }
 
 test "a measured outline has to close exactly, and not run into itself" {
@@ -157,15 +157,15 @@ test "skip on any part of a wall marks all of it, in either case" {
   (part, word) = (each(0, 1, 5), each("skip", "SKIP", "Skip# the door"))
   var lines: List<Text> = ["east 1", "east 2", "north 3 # skip", "west 6", "south 3", "east 3"]
   lines[part].add(" {word}")
-  walls = read_measured(lines.join("\n"), 10_000).walls
+  walls = parse(lines.join("\n"), :ticks(10_000)).walls
   expect walls.map(wall => (wall.line_number, wall.is_skipped))
     == [(1, true), (3, false), (4, false), (5, false)]
 }
 
 test "any other word after a length is a mistake" {
   line = each("east 3 door", "east 3 skips", "east 3 skip skip", "east 3skip", "east skip", "skip")
-  expect read_room("north 1\n{line}") fails ReadError.bad_wall(2)
-  expect read_measured("north 1\n{line}", 10) fails ReadError.bad_measured_wall(2)
+  expect read_room("north 1\n{line}") fails ReadError.bad_line(2, :steps)
+  expect parse("north 1\n{line}", :ticks(10)) fails ReadError.bad_line(2, :ticks(10))
 }
 
 test "whatever is wrong with a line, it's told every word that it may have" {

@@ -3,7 +3,7 @@ import ./room_reader
 
 // Takes an outline with commas between its lines.
 fn straightened(outline: Text) -> Straightened {
-  straighten(room_reader.read_measured(outline.replace(", ", "\n"), measure.ticks_per_unit))
+  straighten(room_reader.parse(outline.replace(", ", "\n"), :ticks(measure.ticks_per_unit)))
 }
 
 // Gives each straight wall's line number, heading and length, or else the skip that's refused.

@@ -3,7 +3,7 @@ import ./room_reader
 import ./taped { Taped }
 
 fn aligned_walls(outline: Text, scale: Scale) -> List<Wall> {
-  walls = room_reader.read_measured(outline, scale.step).walls
+  walls = room_reader.parse(outline, :ticks(scale.step)).walls
   align_with_grid(walls, walls, scale)
 }
 
