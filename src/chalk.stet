@@ -64,13 +64,7 @@ fn chalk_line(kept: [Area], walls: [Wall], scale: Scale, is_clockwise: Bool) -> 
     fail TooNarrow.cut_off(line_number)
   }
 
-  // The layout breaks ties by the walls' order, so the sides begin where the walls do.
-  first = legs.find_min_by(leg => if is_clockwise { -leg.line_number } else { leg.line_number })
-    else panic("a chalk line has sides")
-
-  walk = Walk(corners[first], legs[first..] + legs[..first], is_clockwise) catch _ {
-    panic("the sides of one piece never meet")
-  }
+  walk = Walk(corners[0], legs, is_clockwise) catch _ { panic("the sides of one piece never meet") }
 
   // A neck is a single square, which the tracks of the sides around it would have to share.
   Room.of(walk) catch OneStepApart(sides) { fail TooNarrow.neck(sides.first_line) }

@@ -47,15 +47,23 @@ pub OneStepApart is Shown {
 // A wall, or part of one, that doesn't yet have a position.
 pub data Leg { line_number: Int, heading: Heading, length: Int, is_skipped: Bool = false }
 
-// Takes a leg for each wall, counterclockwise from `start` and back to it.
+// Takes a leg for each wall, counterclockwise from `start` and back to it. Any may come first.
 pub fn Walk.new(start: Point, legs: [Leg], is_clockwise: Bool) -> Walk {
-  walls = build_walls(start, legs)
+  walls = in_tie_order(build_walls(start, legs), is_clockwise)
   if find_meeting_walls(walls) is some((a, b)) {
     (first_line, second_line) = line_numbers(walls[a], walls[b])
     fail WallsMeet { first_line, second_line }
   }
 
   Walk { walls, is_clockwise }
+}
+
+// The layout breaks ties by the walls' order, which has to follow their line numbers. So the ring
+// begins at the lowest, or at the highest if the user walked the other way.
+fn in_tie_order(ring: [Wall], is_clockwise: Bool) -> List<Wall> {
+  way = if is_clockwise { -1 } else { 1 }
+  first = ring.find_min_by(wall => way * wall.line_number) else panic("an outline has walls")
+  ring[first..] + ring[..first]
 }
 
 pub fn Room.of(take walk: Walk) -> Room {

@@ -136,9 +136,7 @@ fn Skip.walls_in_opening(self, walls: [Area]) -> Int {
 fn walk_past(measured: Walk, skips: [Skip]) -> Walk {
   if skips.is_empty() { return measured }
 
-  // The layout breaks ties by the walls' order, so that has to follow their new numbers.
-  way = if measured.is_clockwise { -1 } else { 1 }
-  walls = run_past(measured.walls, skips).sorted_by(wall => way * wall.line_number)
+  walls = run_past(measured.walls, skips)
   legs = walls.map(wall => Leg {
     line_number: wall.line_number,
     heading: wall.heading,
