@@ -1,6 +1,5 @@
 // Holds finished pictures to the rules, by measuring them without the layout's own geometry.
 import random
-import ./chalk { Site }
 import ./corners { Pieces }
 import ./drawings { Drawing }
 import ./grid { Heading, Point }
@@ -10,6 +9,7 @@ import ./outlines { Outline }
 import ./pictures { Picture }
 import ./samples
 import ./schedule
+import ./site { Site }
 import ./survey
 import ./svg
 
@@ -66,7 +66,7 @@ fn expect_side(points: [Point], wall: Wall, side: Side, repeat: Repeat) {
 
 // The program gets the two texts, and its picture is held to what they were meant to say.
 fn expect_rules(outline: Outline, drawing: Drawing, pieces: Pieces) -> List<Side> {
-  (site, repeat) = (Site.in_steps(outline.text), Repeat.parse(drawing.text))
+  (site, repeat) = (Site(outline.text, tape: none), Repeat.parse(drawing.text))
   room = site.room
   outline.expect_read_as(room.walls)
 

@@ -2,16 +2,7 @@
 import ./grid { Area, Heading, Point }
 import ./measure { Scale }
 import ./room { Leg, Room, OneStepApart, Walk, Wall }
-import ./room_reader
-import ./skips
-import ./squares
-
-// A chalk line among its walls. Both are measured from the same point on the grid.
-pub type Site {
-  pub readonly room: Room,         // the chalk line, in steps, whose walls are its sides
-  pub readonly walls: List<Wall>,  // the measured walls, in ticks
-  pub readonly scale: Scale,
-}
+import ./squares { LaidGrid }
 
 // Why the kept squares have no chalk line, and the wall where that's to be mended.
 pub type TooNarrow = nothing_kept | cut_off(line_number: Int) | neck(line_number: Int)
@@ -28,36 +19,9 @@ pub TooNarrow is Shown {
   }
 }
 
-// The straight walls of a room that's given in steps are their own chalk line.
-pub fn Site.in_steps(outline: Str) -> Site {
-  walk = room_reader.parse(outline, :steps)
-  straight = skips.straighten(walk)
-  if skips.lowest_refusal_in_steps(straight.refusal, walk.walls) is some(refusal) { fail refusal }
-
-  step = measure.ticks_per_unit
-  walls = walk.walls.map(wall => Wall {
-    ..wall,
-    start: wall.start.scaled(step),
-    length: wall.length * step,
-  })
-
-  Site { room: Room.of(straight.walk), walls, scale: Scale { step, margin: 0 } }
-}
-
-pub fn Site.measured(outline: Str, scale: Scale) -> Site {
-  walk = room_reader.parse(outline, :ticks(scale.step))
-  straight = skips.straighten(walk)
-  walls = squares.align_with_grid(walk.walls, straight.walk.walls, scale)
-  straight_walls = squares.align_with_grid(straight.walk.walls, straight.walk.walls, scale)
-  kept = squares.find_kept(straight_walls, scale)
-  if skips.lowest_refusal(straight.refusal, kept, walls, scale) is some(refusal) { fail refusal }
-
-  Site { room: chalk_line(kept, straight_walls, scale, walk.is_clockwise), walls, scale }
-}
-
-fn chalk_line(kept: [Area], walls: [Wall], scale: Scale, is_clockwise: Bool) -> Room {
-  pieces = join_corners(find_corners(kept))
-    .map(corners => Piece(corners, walls, scale))
+pub fn chalk_line(laid: LaidGrid, is_clockwise: Bool) -> Room {
+  pieces = join_corners(find_corners(laid.kept))
+    .map(corners => Piece(corners, laid.straight_walls, laid.scale))
     .sorted_by(piece => (-piece.count_squares(), piece.lowest_line()))
   Piece { corners, legs } = pieces.first() else fail TooNarrow.nothing_kept
   if pieces[1..].map(piece => piece.lowest_line()).min() is some(line_number) {

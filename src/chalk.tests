@@ -1,17 +1,19 @@
 import random
 import ./outlines { Outline }
+import ./room_reader
 import ./samples
+import ./site { Site }
 import ./taped { Taped }
 
 // Gives each side's line number, heading and length in steps.
 fn summary(outline: Text, step: Int, margin: Int = 0) -> Text {
   scale = Scale { step: step * measure.ticks_per_unit, margin: margin * measure.ticks_per_unit }
-  site = Site.measured(outline, scale) catch TooNarrow(_) { return "too narrow" }
+  site = Site(outline, scale) catch TooNarrow(_) { return "too narrow" }
   site.room.walls.map(side => "{side.line_number}: {side.heading.name} {side.length}").join(", ")
 }
 
 fn expect_too_narrow(room: Taped) {
-  _ = Site.measured(room.text(), room.scale()) catch e {
+  _ = Site(room.text(), room.scale()) catch e {
     (message, lines) = ("{e}", room.lines_to_blame())
     expect message.contains("too narrow")
     expect message.count("line") == min(lines.size, 1)
@@ -42,7 +44,7 @@ test "the chalk line is the model's, or both are too narrow" (seed: u64) {
       continue
     }
 
-    site = Site.measured(room.text(), room.scale())
+    site = Site(room.text(), room.scale())
     origin = room.origin_of(site.walls)
     expect sides == site.room.walls.map(side => Wall {
       ..side,
@@ -61,7 +63,7 @@ test "with any margin, the sides take different numbers, in the walls' order" (s
   outline = Outline.walked(corners, edit rng)
   for _ in 0..30 {
     scale = Scale { step: 2500 * rng.between(1, 24), margin: 2500 * rng.between(0, 32) }
-    site = Site.measured(outline.text, scale) catch TooNarrow(_) { continue }
+    site = Site(outline.text, scale) catch TooNarrow(_) { continue }
     numbers = site.room.walls.map(side => side.line_number)
     expect numbers == site.walls.map(wall => wall.line_number).filter(number => numbers.has(number))
   }
@@ -70,7 +72,7 @@ test "with any margin, the sides take different numbers, in the walls' order" (s
 test "a room in whole steps with no margin is its own chalk line" (seed: u64) {
   var rng = random.new(seed)
   outline = samples.random_room(edit rng)
-  site = Site.measured(outline.text, Scale { step: measure.ticks_per_unit, margin: 0 })
+  site = Site(outline.text, Scale { step: measure.ticks_per_unit, margin: 0 })
   outline.expect_read_as(site.room.walls)
   expect site.room.walls[0].line_number
     == room_reader.parse(outline.text, :steps).walls[0].line_number
@@ -109,9 +111,7 @@ test "the chalk line may not be empty, fall apart, or narrow to a step or a poin
 
 fn refusal_of(outline: Text, is_measured: Bool) -> Text {
   scale = Scale { step: measure.ticks_per_unit, margin: 0 }
-  _ = (if is_measured { Site.measured(outline, scale) } else { Site.in_steps(outline) }) catch e {
-    return "{e}"
-  }
+  _ = Site(outline, if is_measured { scale } else { none }) catch e { return "{e}" }
 
   "accepted"
 }

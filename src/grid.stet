@@ -25,6 +25,10 @@ pub fn Point.moved(self, heading: Heading, steps: Int = 1) -> Point {
 // How far a point is from (0, 0), counting only what goes this way.
 pub fn Point.distance_toward(self, heading: Heading) -> Int { @x * heading.dx + @y * heading.dy }
 
+pub fn Point.relative_to(self, origin: Point) -> Point {
+  Point { x: @x - origin.x, y: @y - origin.y }
+}
+
 pub fn Point.scaled(self, factor: Int) -> Point { Point { x: @x * factor, y: @y * factor } }
 
 // A rectangle of grid points, which includes its edges.

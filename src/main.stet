@@ -3,7 +3,6 @@ import cli
 import io
 import system
 import ./border
-import ./chalk { Site }
 import ./clearance
 import ./corners
 import ./layout
@@ -11,6 +10,7 @@ import ./marks
 import ./measure { Measurement, Scale }
 import ./repeat { Repeat }
 import ./schedule
+import ./site { Site }
 import ./svg
 
 // Runs an unbroken key border around a room, and draws it as SVG.
@@ -45,16 +45,16 @@ fn read_input(file: cli.File, out: cli.File?) -> Text {
   text.trim_prefix("\u{feff}")  // Some editors begin a file with a byte-order mark.
 }
 
-fn read_site(outline: Str, options: Options) -> Site {
-  step = options.step else return Site.in_steps(outline)
-  Site.measured(outline, Scale { step: step.ticks, margin: options.margin?.ticks else 0 })
+fn Options.tape(self) -> Scale? {
+  step = try @step
+  Scale { step: step.ticks, margin: @margin?.ticks else 0 }
 }
 
 fn run(options: Options) {
   drawing = read_input(options.repeat, options.out)
   outline = read_input(options.room, options.out)
   repeat = Repeat.parse(drawing) catch e { fail Failure.bad_input("in the repeat, {e}") }
-  site = read_site(outline, options) catch e { fail Failure.bad_input("in the room, {e}") }
+  site = Site(outline, options.tape()) catch e { fail Failure.bad_input("in the room, {e}") }
 
   sides = layout.plan(site.room, repeat, corners.find_pieces(repeat))
   line = border.trace_line(sides, repeat)

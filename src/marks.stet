@@ -1,9 +1,9 @@
 // Lists where each hook begins, for the painter to mark on the floor.
-import ./chalk { Site }
 import ./layout { Side }
 import ./measure
 import ./repeat { Repeat }
 import ./room { Wall }
+import ./site { Site }
 import ./spacing { Row }
 
 pub fn describe(site: Site, sides: [Side], repeat: Repeat) -> Text {

@@ -1,7 +1,5 @@
 // Runs straight past the doorways and pilasters that the outline says to skip.
-import ./clearance
 import ./grid { Area }
-import ./measure { Scale }
 import ./room { Leg, Walk, Wall }
 
 pub table Problem  | message: Str {
@@ -20,8 +18,15 @@ pub Refusal is Shown {
   }
 }
 
-// The outline once every skip that it allows has been carried out, and the lowest of the others.
-pub data Straightened { walk: Walk, refusal: Refusal? }
+// A skipped wall that juts into the room. It's still there, so it may be in the border's way.
+data Pilaster { line_number: Int, footprint: Area }
+
+// The outline once every skip that its shape allows has been carried out.
+pub type Straightened {
+  pub readonly walk: Walk,
+  refusal: Refusal?,          // the lowest of the other skips
+  pilasters: List<Pilaster>,  // those that the walk runs past
+}
 
 // A skipped wall, and the two on each side of it.
 data Skip { before: Wall, first_return: Wall, wall: Wall, last_return: Wall, after: Wall }
@@ -50,6 +55,7 @@ pub fn straighten(measured: Walk) -> Straightened {
   Straightened {
     walk: walk_past(measured, skips),
     refusal: refusals.min_by(refusal => refusal.line_number),
+    pilasters: skips.filter_map(skip => skip.pilaster()),
   }
 }
 
@@ -68,29 +74,17 @@ fn refuse(
   skips.retain(skip => not has_problem(skip))
 }
 
-// A skipped pilaster is still there, so the kept squares have to stay off it and keep the margin.
-// Returns the lowest skip whose pilaster is in their way, unless a lower one was already refused.
-pub fn lowest_refusal(refused: Refusal?, kept: [Area], measured: [Wall], scale: Scale) -> Refusal? {
-  pilasters = pilasters_before(refused, measured)
-  index = clearance.find_too_near(kept, pilasters.map(skip => skip.footprint()), scale)
-    else return refused
-  Refusal { line_number: pilasters[index].wall.line_number, problem: :in_the_way }
-}
-
-// A room that's given in steps has no gap, so every pilaster is in the way.
-pub fn lowest_refusal_in_steps(refused: Refusal?, measured: [Wall]) -> Refusal? {
-  pilasters = pilasters_before(refused, measured)
-  first = pilasters.first() else return refused
-  Refusal { line_number: first.wall.line_number, problem: :in_the_way }
-}
-
-fn pilasters_before(refused: Refusal?, measured: [Wall]) -> List<Skip> {
-  var pilasters = find_skips(measured).filter(skip => skip.wall.first_corner == :outside)
-  if refused is some(refusal) {
-    pilasters.retain(skip => skip.wall.line_number < refusal.line_number)
+// Returns the lowest skip that can't be carried out, for its shape or for being in the border's
+// way. `find_in_the_way` takes pilasters' footprints, and returns the position of the first that
+// is.
+pub fn Straightened.lowest_refusal(self, find_in_the_way: fn([Area]) -> Int?) -> Refusal? {
+  var pilasters = @pilasters.sorted_by(pilaster => pilaster.line_number)
+  if @refusal is some(refused) {
+    pilasters.retain(pilaster => pilaster.line_number < refused.line_number)
   }
 
-  pilasters.sorted_by(skip => skip.wall.line_number)
+  index = find_in_the_way(pilasters.map(pilaster => pilaster.footprint)) else return @refusal
+  Refusal { line_number: pilasters[index].line_number, problem: :in_the_way }
 }
 
 fn find_skips(walls: [Wall]) -> List<Skip> {
@@ -125,7 +119,13 @@ fn Skip.returns(self) -> List<Wall> { [@first_return, @last_return] }
 
 fn Skip.passed_walls(self) -> List<Wall> { [@first_return, @wall, @last_return] }
 
-fn Skip.footprint(self) -> Area { Area.between(@first_return.start, @last_return.start) }
+// Returns none for a doorway or another recess. The skip has to have its returns.
+fn Skip.pilaster(self) -> Pilaster? {
+  if @wall.first_corner == :inside { return none }
+
+  footprint = Area.between(@first_return.start, @last_return.start)
+  Pilaster { line_number: @wall.line_number, footprint }
+}
 
 // Counts the walls that touch or cross the straight way from one return to the other.
 fn Skip.walls_in_opening(self, walls: [Area]) -> Int {

@@ -8,7 +8,7 @@ fn straightened(outline: Text) -> Straightened {
 
 // Gives each straight wall's line number, heading and length, or else the skip that's refused.
 fn summary(outline: Text) -> Text {
-  Straightened { walk, refusal } = straightened(outline)
+  Straightened { walk, refusal, .. } = straightened(outline)
   if refusal is some(refused) { return "{refused.line_number}: {refused.problem.name}" }
 
   walk.walls

@@ -4,16 +4,34 @@ import ./grid { Area, Heading, Point }
 import ./measure { Scale }
 import ./room { Wall }
 
-// Moves the walls so that the grid's lines are at the multiples of the step. The grid is placed by
-// the `straight` walls, which run past any skips.
-pub fn align_with_grid(walls: [Wall], straight: [Wall], scale: Scale) -> List<Wall> {
-  x = grid_line(
-    leading_wall(straight, :south).start.x,
-    leading_wall(straight, :north).start.x,
-    scale,
-  )
-  y = grid_line(leading_wall(straight, :east).start.y, leading_wall(straight, :west).start.y, scale)
-  walls.map(wall => Wall { ..wall, start: Point { x: wall.start.x - x, y: wall.start.y - y } })
+// The grid on a measured floor, and the squares of it that the border may use.
+pub type LaidGrid {
+  origin: Point,  // a point where grid lines cross, in the outline's own ticks
+  pub readonly scale: Scale,
+  pub readonly straight_walls: List<Wall>,  // aligned with the grid
+  pub readonly kept: List<Area>,
+}
+
+// Takes the straight walls, which run past any skips.
+pub fn LaidGrid.new(walls: [Wall], scale: Scale) -> LaidGrid {
+  origin = Point {
+    x: grid_line(leading_wall(walls, :south).start.x, leading_wall(walls, :north).start.x, scale),
+    y: grid_line(leading_wall(walls, :east).start.y, leading_wall(walls, :west).start.y, scale),
+  }
+
+  straight_walls = walls_from(origin, walls)
+  LaidGrid { origin, scale, straight_walls, kept: find_kept(straight_walls, scale) }
+}
+
+// Moves walls so that the grid's lines are at the multiples of the step, as they are for `kept`.
+pub fn LaidGrid.align_walls(self, walls: [Wall]) -> List<Wall> { walls_from(@origin, walls) }
+
+pub fn LaidGrid.align_area(self, area: Area) -> Area {
+  Area { low: area.low.relative_to(@origin), high: area.high.relative_to(@origin) }
+}
+
+fn walls_from(origin: Point, walls: [Wall]) -> List<Wall> {
+  walls.map(wall => Wall { ..wall, start: wall.start.relative_to(origin) })
 }
 
 // Returns the longest wall that heads this way, and the outermost of equals.
@@ -49,7 +67,7 @@ type KeptSquares { walls: List<Wall>, scale: Scale }
 
 // Takes walls that are aligned with the grid, and returns the kept squares in rectangles. No two of
 // those overlap, or lie side by side in a row.
-pub fn find_kept(walls: [Wall], scale: Scale) -> List<Area> {
+fn find_kept(walls: [Wall], scale: Scale) -> List<Area> {
   kept = KeptSquares(walls, scale)
 
   // A rectangle goes north for as long as the rows have the same run.

@@ -4,7 +4,7 @@ import ./taped { Taped }
 
 fn aligned_walls(outline: Text, scale: Scale) -> List<Wall> {
   walls = room_reader.parse(outline, :ticks(scale.step)).walls
-  align_with_grid(walls, walls, scale)
+  LaidGrid(walls, scale).straight_walls
 }
 
 // Returns the gap from the wall on each line to the next grid line on its floor's side.

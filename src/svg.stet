@@ -1,9 +1,9 @@
 // Draws a room and its border as seen from above, with north at the top. One unit is one grid step.
 import markup
-import ./chalk { Site }
 import ./grid { Area, Point }
 import ./line { ClosedLine }
 import ./measure { Step }
+import ./site { Site }
 
 const margin = 3  // This is in grid steps, and leaves space for the walls.
 const pixels_per_step = 10
