@@ -24,7 +24,7 @@ fn expect_too_narrow(room: Taped) {
   panic("the room was accepted")
 }
 
-// Such rooms have many small pieces, which are often equally large or meet at a corner.
+// Such rooms have many small islands, which are often equally large or meet at a corner.
 test "a tangled room that's too narrow names the line that the model does" (seed: u64) {
   var rng = random.new(seed)
   small = samples.rectangle(rng.between(2, 9), rng.between(2, 9)).walls.map(wall => wall.start)

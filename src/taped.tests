@@ -132,7 +132,7 @@ pub fn Taped.chalk_line(self) -> List<Wall>? {
   if outlines.judge(sides.map(side => side.start)) == :good { sides } else { none }
 }
 
-// Returns none unless the squares are in one piece.
+// Returns none unless the squares are one island.
 fn Taped.sides_around(self, kept: Set<Point>) -> List<Wall>? {
   // Each edge of a kept square that has no kept square beyond it leads from one corner to the next.
   var next = Map<Point, Point>()
@@ -169,13 +169,13 @@ fn Taped.sides_around(self, kept: Set<Point>) -> List<Wall>? {
 
 // Returns the lines that a room may name if it's too narrow.
 pub fn Taped.lines_to_blame(self) -> List<Int> {
-  pieces = pieces_of(@kept_squares())
-  if pieces is [piece] { return @lines_at_necks(piece) }
+  islands = islands_of(@kept_squares())
+  if islands is [island] { return @lines_at_necks(island) }
 
-  ranked = pieces
-    .map(piece => {
-      sides = @sides_around(piece) else panic("one line goes around a piece")
-      (-piece.size, sides.map(side => side.line_number).sorted()[0])
+  ranked = islands
+    .map(island => {
+      sides = @sides_around(island) else panic("one line goes around an island")
+      (-island.size, sides.map(side => side.line_number).sorted()[0])
     })
     .sorted()
 
@@ -183,16 +183,16 @@ pub fn Taped.lines_to_blame(self) -> List<Int> {
 }
 
 // A neck is where the floor that one tile of two squares by two can slide over meets another's.
-fn Taped.lines_at_necks(self, piece: Set<Point>) -> List<Int> {
-  tiles = Set.of(piece.keys().filter(square => block_at(square).all(part => piece.has(part))))
-  reaches = pieces_of(tiles).map(slide => Set.of(slide.keys().flat_map(tile => block_at(tile))))
-  necks = piece.keys().filter(square => {
+fn Taped.lines_at_necks(self, island: Set<Point>) -> List<Int> {
+  tiles = Set.of(island.keys().filter(square => block_at(square).all(part => island.has(part))))
+  reaches = islands_of(tiles).map(slide => Set.of(slide.keys().flat_map(tile => block_at(tile))))
+  necks = island.keys().filter(square => {
     around = Heading.all.map(heading => square.moved(heading))
     reaches.count(reach => around.any(other => reach.has(other))) > 1
   })
 
   neck_corners = necks.flat_map(square => block_at(square))
-  sides = @sides_around(piece) else panic("one line goes around a piece")
+  sides = @sides_around(island) else panic("one line goes around an island")
   sides
     .filter(side => {
       neck_corners.has(side.start) or neck_corners.has(side.start.moved(side.heading, side.length))
@@ -201,23 +201,23 @@ fn Taped.lines_at_necks(self, piece: Set<Point>) -> List<Int> {
 }
 
 // Squares that only meet at a corner are apart.
-fn pieces_of(squares: Set<Point>) -> List<Set<Point>> {
-  var pieces = List<Set<Point>>()
+fn islands_of(squares: Set<Point>) -> List<Set<Point>> {
+  var islands = List<Set<Point>>()
   for start in squares {
-    if pieces.any(piece => piece.has(start)) { continue }
+    if islands.any(island => island.has(start)) { continue }
 
-    var piece = Set<Point>(), waiting: List<Point> = [start]
+    var island = Set<Point>(), waiting: List<Point> = [start]
     while waiting.pop() is some(at) {
-      if piece.has(at) or not squares.has(at) { continue }
+      if island.has(at) or not squares.has(at) { continue }
 
-      piece.add(at)
+      island.add(at)
       waiting.extend(Heading.all.map(heading => at.moved(heading)))
     }
 
-    pieces.push(piece)
+    islands.push(island)
   }
 
-  pieces
+  islands
 }
 
 pub data StandOff { gap: Int, line_number: Int }
