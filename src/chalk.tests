@@ -108,36 +108,3 @@ test "the chalk line may not be empty, fall apart, or narrow to a step or a poin
 
   expect summary(outline.text, 10, 10) == "too narrow"
 }
-
-fn refusal_of(outline: Text, is_measured: Bool) -> Text {
-  scale = Scale { step: measure.ticks_per_unit, margin: 0 }
-  _ = Site(outline, if is_measured { scale } else { none }) catch e { return "{e}" }
-
-  "accepted"
-}
-
-// Only the walls that head east or west are stretched, so some rooms are still too narrow.
-test "however it's read, an unbroken outline is too long just if it's over a million steps round" (
-  seed: u64,
-) {
-  var rng = random.new(seed)
-  corners = samples.with_wall_pushed(samples.random_corners(edit rng), edit rng, deepest: 16)
-  walls = Outline.of(corners).walls
-  across = walls.sum(wall => wall.heading.dx.abs() * wall.length)
-  up = walls.sum(wall => wall.heading.dy.abs() * wall.length)
-  longest = (1_000_000 - up) / across
-  for stretch in [longest, longest + 1, i32.max_value() / across] {
-    lines = outlines.text_of(corners.map(at => Point { x: at.x * stretch, y: at.y })).lines()
-    outline = lines.map(line => "{line}{if rng.chance(0.05) { " skip" } else { "" }}").join("\n")
-    for is_measured in [false, true] {
-      expect refusal_of("{outline}\neast 1", is_measured).contains("of where it starts")
-
-      refusal = refusal_of(outline, is_measured)
-      if outlines.judge(corners) == :walls_meet {
-        expect refusal.contains("run into each other")
-      } else {
-        expect refusal.contains("too long") == (stretch > longest)
-      }
-    }
-  }
-}

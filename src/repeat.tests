@@ -1,13 +1,9 @@
 import random
 import ./drawings { Drawing }
+import ./refusals
 import ./samples
 
 fn spelled(moves: [Heading]) -> Text { moves.map(move => "{move.name[..1]}").join("") }
-
-fn refusal(drawing: Str) -> Text {
-  _ = Repeat.parse(drawing) catch e { return "{e}" }
-  "accepted"
-}
 
 test "the classic spiral" {
   repeat = Repeat.parse(samples.spiral().text)
@@ -42,7 +38,7 @@ test "every line on a small grid is read as it was drawn, or isn't a repeat" {
     if (Drawing.of(path) else Drawing.of(path.reversed())) is some(drawing) {
       expect Repeat.parse(drawing.text) == drawing.repeat
     } else {
-      expect refusal(drawings.text_of(path)) != "accepted"
+      expect refusals.of_repeat(drawings.text_of(path)) != "accepted"
     }
   }
 }
@@ -61,11 +57,11 @@ test "margins, dots, comments and line endings don't change a repeat" (seed: u64
 }
 
 test "a mistake in a drawing is explained" {
-  expect refusal("+-é") == "line 1, column 3: expected +, -, |, a dot or a space"
-  expect refusal("+--+\n|  |\n+  +")
+  expect refusals.of_repeat("+-é") == "line 1, column 3: expected +, -, |, a dot or a space"
+  expect refusals.of_repeat("+--+\n|  |\n+  +")
     == "line 1, column 4: this is off the grid, whose points are two characters apart"
   expect Repeat.parse("+-+\n| |\n+ +-") fails RepeatError.off_grid(Place { line: 3, column: 4 })
-  expect refusal("  +-+\n  | |\n+-+-+-+") == "line 3, column 3: the line touches itself"
+  expect refusals.of_repeat("  +-+\n  | |\n+-+-+-+") == "line 3, column 3: the line touches itself"
   expect Repeat.parse("+-+\n|\n+") fails RepeatError.ends_not_level
   expect Repeat.parse("+---+\n|   |\n+-+ +") fails RepeatError.ends_not_at_edges
   expect Repeat.parse("+---+") fails RepeatError.no_hook

@@ -2,6 +2,7 @@ import random
 import ./drawings
 import ./grid { Area }
 import ./outlines { Outline, Verdict }
+import ./refusals
 import ./room { OneStepApart, Room, WallsMeet }
 import ./samples
 
@@ -11,11 +12,6 @@ fn summary(outline: Str) -> Text {
   read_room(outline).walls
     .map(wall => "{wall.line_number}: {wall.heading.name} {wall.length} {wall.last_corner.name}")
     .join(", ")
-}
-
-fn refusal(outline: Str) -> Text {
-  _ = read_room(outline) catch e { return "{e}" }
-  "accepted"
 }
 
 test "an L-shaped room has one outside corner" {
@@ -39,28 +35,15 @@ test "a wall needs a direction and a length" {
   expect read_room("north 1\n{line}") fails ReadError.bad_line(2, :steps)
 }
 
-test "a length in steps that's too large to add up is refused at its line" {
-  length = each("2147483648", "9".repeat(30))
-  expect refusal("north 1\neast {length}")
-    == "line 2: this wall is too long, since the whole outline may be at most 1,000,000 steps round"
-}
-
-test "an outline may be a million steps round, and no more" {
-  expect refusal("east 499970\nnorth 30\nwest 499970\nsouth 30") == "accepted"
-  expect refusal("east 499971\nnorth 30\nwest 499971\nsouth 30")
-    == "the outline is too long, at more than 1,000,000 steps round, so check that its lengths are "
-      + "in grid steps"
-}
-
 test "an outline has to close" {
-  expect refusal("# nothing") == "there are no walls"
-  expect refusal("east 5\nnorth 3\nwest 4\nsouth 5")
+  expect refusals.of_room("# nothing") == "there are no walls"
+  expect refusals.of_room("east 5\nnorth 3\nwest 4\nsouth 5")
     == "the outline ends 1 step east and 2 steps south of where it starts"
 }
 
 test "walls may not double back, cross or touch" {
-  expect refusal("east 5\nwest 5") == "the walls on lines 1 and 2 run into each other"
-  expect refusal("east 4\nnorth 2\nwest 2\nsouth 4\nwest 2\nnorth 2")
+  expect refusals.of_room("east 5\nwest 5") == "the walls on lines 1 and 2 run into each other"
+  expect refusals.of_room("east 4\nnorth 2\nwest 2\nsouth 4\nwest 2\nnorth 2")
     == "the walls on lines 1 and 4 run into each other"
   expect read_room(
     "east 2\nnorth 2\neast 2\nnorth 2\nwest 2\nsouth 2\nwest 2\nsouth 2"
@@ -68,12 +51,12 @@ test "walls may not double back, cross or touch" {
 }
 
 test "a slot or a passage that's one step wide has no room for the line" {
-  expect refusal("east 9\nnorth 4\nwest 4\nnorth 3\nwest 1\nsouth 3\nwest 4\nsouth 4")
+  expect refusals.of_room("east 9\nnorth 4\nwest 4\nnorth 3\nwest 1\nsouth 3\nwest 4\nsouth 4")
     == "the walls on lines 4 and 6 are one step apart, so the line would touch itself"
   expect read_room(
     "east 9\nnorth 4\nwest 4\nsouth 3\nwest 1\nnorth 3\nwest 4\nsouth 4"
   ) fails OneStepApart { first_line: 1, second_line: 4 }
-  expect refusal("east 2\nnorth 2\nwest 2\nsouth 2") == "accepted"
+  expect refusals.of_room("east 2\nnorth 2\nwest 2\nsouth 2") == "accepted"
 }
 
 fn expect_judged_fairly(corners: [Point], edit rng: random.Rng) {
@@ -114,12 +97,6 @@ test "a room is refused just when its walls meet or it's too narrow" (seed: u64)
   }
 }
 
-fn measured_refusal(outline: Str, step: Str = "1") -> Text {
-  ticks = measure.parse(step)
-  _ = parse(outline, :ticks(ticks)) catch e { return "{e}" }
-  "accepted"
-}
-
 test "a measured outline is read exactly, however narrow it is" {
   walk = parse("north 0.1\nnorth 0.2\neast 0.001\nsouth 0.3\nwest 0.001", :ticks(10_000))
   expect walk.is_clockwise
@@ -133,24 +110,13 @@ test "a measured wall needs a direction and a length above 0" {
 }
 
 test "a measured outline has to close exactly, and not run into itself" {
-  expect measured_refusal("# nothing") == "there are no walls"
-  expect measured_refusal("east 362\nnorth 283.5\nwest 361.25\nsouth 283.501")
+  expect refusals.of_room("# nothing", step: "1") == "there are no walls"
+  expect refusals.of_room("east 362\nnorth 283.5\nwest 361.25\nsouth 283.501", step: "1")
     == "the outline ends 0.75 east and 0.001 south of where it starts"
-  expect measured_refusal("east 0.4\nnorth 0.2\nwest 0.2\nsouth 0.4\nwest 0.2\nnorth 0.2")
-    == "the walls on lines 1 and 4 run into each other"
-}
-
-test "a measured outline may be a million steps round, and no more" {
-  expect measured_refusal("east 300\nnorth 200\nwest 300\nsouth 200", "0.001") == "accepted"
-  expect measured_refusal("east 300000.001\nnorth 200000\nwest 300000.001\nsouth 200000")
-    == "the outline is too long, at more than 1,000,000 steps round, so check that it's in the "
-      + "same unit as --step"
-}
-
-test "lengths that are too large to add up are refused" {
-  length = each("100000000000000", "9".repeat(30))
-  expect measured_refusal("east {length}\n".repeat(20), "100000000000000")
-    == "the outline is too long, at more than 100000000000000 round"
+  expect refusals.of_room(
+    "east 0.4\nnorth 0.2\nwest 0.2\nsouth 0.4\nwest 0.2\nnorth 0.2",
+    step: "1",
+  ) == "the walls on lines 1 and 4 run into each other"
 }
 
 test "skip on any part of a wall marks all of it, in either case" {
@@ -170,7 +136,60 @@ test "any other word after a length is a mistake" {
 
 test "whatever is wrong with a line, it's told every word that it may have" {
   line = "{each("east", "up")} {each("3", "0", "2.0005", "")} {each("skipp", "door", "skip skip")}"
-  for message in [refusal(line), measured_refusal(line)] {
+  for message in [refusals.of_room(line), refusals.of_room(line, step: "1")] {
     expect ["north", "south", "east", "west", "skip"].all(word => message.contains(word))
+  }
+}
+
+test "a length in steps that's too large to add up is refused at its line" {
+  length = each("2147483648", "9".repeat(30))
+  expect refusals.of_room("north 1\neast {length}")
+    == "line 2: this wall is too long, since the whole outline may be at most 1,000,000 steps round"
+}
+
+test "an outline may be a million steps round, and no more" {
+  expect refusals.of_room("east 499970\nnorth 30\nwest 499970\nsouth 30") == "accepted"
+  expect refusals.of_room("east 499971\nnorth 30\nwest 499971\nsouth 30")
+    == "the outline is too long, at more than 1,000,000 steps round, so check that its lengths are "
+      + "in grid steps"
+}
+
+test "a measured outline may be a million steps round, and no more" {
+  expect refusals.of_room("east 300\nnorth 200\nwest 300\nsouth 200", step: "0.001") == "accepted"
+  expect refusals.of_room("east 300000.001\nnorth 200000\nwest 300000.001\nsouth 200000", step: "1")
+    == "the outline is too long, at more than 1,000,000 steps round, so check that it's in the "
+      + "same unit as --step"
+}
+
+test "lengths that are too large to add up are refused" {
+  length = each("100000000000000", "9".repeat(30))
+  expect refusals.of_room("east {length}\n".repeat(20), step: "100000000000000")
+    == "the outline is too long, at more than 100000000000000 round"
+}
+
+// Only the walls that head east or west are stretched, so some rooms are still too narrow.
+test "however it's read, an unbroken outline is too long just if it's over a million steps round" (
+  seed: u64,
+) {
+  var rng = random.new(seed)
+  corners = samples.with_wall_pushed(samples.random_corners(edit rng), edit rng, deepest: 16)
+  walls = Outline.of(corners).walls
+  across = walls.sum(wall => wall.heading.dx.abs() * wall.length)
+  up = walls.sum(wall => wall.heading.dy.abs() * wall.length)
+  longest = (1_000_000 - up) / across
+  steps: List<Str?> = [none, "1"]
+  for stretch in [longest, longest + 1, i32.max_value() / across] {
+    lines = outlines.text_of(corners.map(at => Point { x: at.x * stretch, y: at.y })).lines()
+    outline = lines.map(line => "{line}{if rng.chance(0.05) { " skip" } else { "" }}").join("\n")
+    for step in steps {
+      expect refusals.of_room("{outline}\neast 1", step).contains("of where it starts")
+
+      refusal = refusals.of_room(outline, step)
+      if outlines.judge(corners) == :walls_meet {
+        expect refusal.contains("run into each other")
+      } else {
+        expect refusal.contains("too long") == (stretch > longest)
+      }
+    }
   }
 }
