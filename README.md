@@ -179,6 +179,7 @@ floor, writing the SVG, and the schedule.
   schedule has its length and a piece at every corner, and as many repeats as the marks. It also tries
   rooms that are a million steps round, with and without `--step`, and one with over 5,000 skips.
 
+## Limits
 The corner search keeps only its most promising paths, so it may miss the closest likeness. How its
 pieces look is tested on one repeat. It takes under a second for the repeats in examples/. A wide or
 sparse one can take several seconds at 20 steps high, and several minutes at 200.

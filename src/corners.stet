@@ -25,8 +25,8 @@ pub fn Pieces.at(self, corner: Corner) -> Piece {
 const density_cost = 2  // for each point too many or too few, beside the hook's share of its area
 const column_cost = 1   // for each column that's taken from a wall
 
-// This much takes under a second for a hook that's up to 20 steps high. A larger one gets a
-// narrower search, though a sparse one still takes seconds at 100 steps, and a minute at 200.
+// A larger hook gets a narrower search for the same effort, though it still takes longer. README.md
+// gives the times, under "Limits".
 const default_effort = 4_000_000
 
 pub fn find_pieces(repeat: Repeat, effort: Int = default_effort) -> Pieces {
@@ -64,32 +64,32 @@ fn Model.of(repeat: Repeat) -> Model {
 }
 
 // A path that has reached the far connector, and how unlike the hook it is.
-data Found { strokes: List<Stroke>, cost: Int, site: Site }
+data Found { strokes: List<Stroke>, cost: Int, sheet: Sheet }
 
 fn find(repeat: Repeat, corner: Corner, effort: Int) -> Piece {
   model = Model.of(repeat)
   var found = List<Found>()
   for before in 0..=1 {
     for after in 0..=1 {
-      found.push(search(Site.new(model, corner, before, after), model, effort))
+      found.push(search(Sheet.new(model, corner, before, after), model, effort))
     }
   }
 
-  best = found.min_by(path => path.cost) else panic("four sites were searched")
+  best = found.min_by(path => path.cost) else panic("four sheets were searched")
   moves = strokes.moves_of(best.strokes)
   square = if corner == :inside { model.height } else { 0 }
   Piece {
     moves: moves[1..moves.size - 1].flat_map(move => List.filled(model.scale, move)),
-    before: (square + best.site.before) * model.scale,
-    after: (square + best.site.after) * model.scale,
+    before: (square + best.sheet.before) * model.scale,
+    after: (square + best.sheet.after) * model.scale,
   }
 }
 
-// Where a piece may go. Points are numbered row by row, on a sheet with a blocked rim.
-data Site {
+// Where a piece may go. Points are numbered row by row, and the rim is blocked.
+data Sheet {
   before: Int,
   after: Int,
-  side: Int,
+  width: Int,
   is_free: List<Bool>,
   start: Int,         // the last point of one connector
   goal: Int,          // the first point of the next
@@ -98,7 +98,7 @@ data Site {
 
 const rim = 3  // This is a wall's column, a point of its connector, and a blocked point.
 
-fn Site.new(model: Model, corner: Corner, before: Int, after: Int) -> Site {
+fn Sheet.new(model: Model, corner: Corner, before: Int, after: Int) -> Sheet {
   top = model.height
   (leaving, goal) = match corner {
     :inside => (
@@ -113,29 +113,29 @@ fn Site.new(model: Model, corner: Corner, before: Int, after: Int) -> Site {
 
   arriving = Area.between(Point { x: -before, y: 0 }, Point { x: top, y: top })
 
-  side = top + 1 + 2 * rim
-  is_free = List.filled_by(side * side, number => {
-    point = Point { x: number % side - rim, y: number / side - rim }
+  width = top + 1 + 2 * rim
+  is_free = List.filled_by(width * width, number => {
+    point = Point { x: number % width - rim, y: number / width - rim }
     arriving.has(point) or leaving.has(point) or point == goal
   })
 
-  Site {
+  Sheet {
     before,
     after,
-    side,
+    width,
     is_free,
-    start: (model.baseline + rim) * side + rim - before - 1,
-    goal: (goal.y + rim) * side + rim + goal.x,
+    start: (model.baseline + rim) * width + rim - before - 1,
+    goal: (goal.y + rim) * width + rim + goal.x,
     wanted_steps: model.points * (top + 1 + before + after) / (model.width + 1) + 1,
   }
 }
 
-fn Site.offset(self, heading: Heading) -> Int { heading.dy * @side + heading.dx }
+fn Sheet.offset(self, heading: Heading) -> Int { heading.dy * @width + heading.dx }
 
 // Counts the free points that a path could still get to. Returns none if it's cut off from the
 // goal.
-fn Site.count_reachable(self, from: Int, take is_free: List<Bool>) -> Int? {
-  offsets = [1, -1, @side, -@side]
+fn Sheet.count_reachable(self, from: Int, take is_free: List<Bool>) -> Int? {
+  offsets = [1, -1, @width, -@width]
   var waiting: List<Int> = [from], count = 0
   while waiting.pop() is some(point) {
     for offset in offsets {
@@ -150,7 +150,7 @@ fn Site.count_reachable(self, from: Int, take is_free: List<Bool>) -> Int? {
   if is_free[@goal] { none } else { count }
 }
 
-// A path from the site's start, which can still reach its goal.
+// A path from the sheet's start, which can still reach its goal.
 data Draft {
   strokes: List<Stroke> = [],
   at: Int,
@@ -162,22 +162,22 @@ data Draft {
 }
 
 // A beam search: each round adds a stroke to every draft, and keeps the most promising results.
-fn search(site: Site, model: Model, effort: Int) -> Found {
-  beam_width = max(effort / (site.is_free.size * site.wanted_steps), 1)
+fn search(sheet: Sheet, model: Model, effort: Int) -> Found {
+  beam_width = max(effort / (sheet.is_free.size * sheet.wanted_steps), 1)
   likeness = Likeness.of_empty_path(model.strokes)
-  var drafts: List<Draft> = [Draft { at: site.start, is_free: site.is_free, likeness }]
+  var drafts: List<Draft> = [Draft { at: sheet.start, is_free: sheet.is_free, likeness }]
   var found = List<Found>()
   while not drafts.is_empty() {
     var longer = List<Draft>()
-    for draft in drafts { draft.add_extensions(edit longer, site, model) }
+    for draft in drafts { draft.add_extensions(edit longer, sheet, model) }
     longer.sort_by_int(draft => draft.cost)
 
-    if longer.first_where(draft => draft.at == site.goal) is some(done) {
-      found.push(Found { strokes: done.strokes, cost: done.cost, site })
+    if longer.first_where(draft => draft.at == sheet.goal) is some(done) {
+      found.push(Found { strokes: done.strokes, cost: done.cost, sheet })
     }
 
     to_beat = found.map(path => path.cost).min() else Int.max_value()
-    longer.retain(draft => draft.at != site.goal and draft.least_cost(site) < to_beat)
+    longer.retain(draft => draft.at != sheet.goal and draft.least_cost(sheet) < to_beat)
     longer.truncate(beam_width)
     drafts = longer
   }
@@ -186,31 +186,31 @@ fn search(site: Site, model: Model, effort: Int) -> Found {
 }
 
 // However the draft goes on, it will cost at least this much.
-fn Draft.least_cost(self, site: Site) -> Int {
-  @likeness.least_distance() + density_cost * max(@steps - site.wanted_steps, 0)
+fn Draft.least_cost(self, sheet: Sheet) -> Int {
+  @likeness.least_distance() + density_cost * max(@steps - sheet.wanted_steps, 0)
 }
 
 // Adds each way to draw one more stroke. It ends where the path can turn, or at the goal, so a
 // draft always has an extension.
-fn Draft.add_extensions(self, edit drafts: List<Draft>, site: Site, model: Model) {
+fn Draft.add_extensions(self, edit drafts: List<Draft>, sheet: Sheet, model: Model) {
   turns: List<Turn> = if @strokes.is_empty() { [:straight] } else { [:left, :right] }
   for turn in turns {
     heading = turn.from(@heading)
     var at = @at, length = 0, is_free = copy @is_free
-    while is_free[at + site.offset(heading)] {
-      at += site.offset(heading)
+    while is_free[at + sheet.offset(heading)] {
+      at += sheet.offset(heading)
       length += 1
       is_free[at] = false
       var reachable = 0
-      if at != site.goal {
-        reachable = site.count_reachable(at, copy is_free) else break
-        if not site.can_turn(at, heading, is_free) { continue }
+      if at != sheet.goal {
+        reachable = sheet.count_reachable(at, copy is_free) else break
+        if not sheet.can_turn(at, heading, is_free) { continue }
       }
 
       stroke = Stroke { turn, length }
       likeness = @likeness.after(stroke, model.strokes)
       steps = @steps + length
-      cost = forecast(likeness, steps, reachable, site, model)
+      cost = forecast(likeness, steps, reachable, sheet, model)
       drafts.push(Draft {
         strokes: @strokes + [stroke],
         at,
@@ -224,7 +224,7 @@ fn Draft.add_extensions(self, edit drafts: List<Draft>, site: Site, model: Model
   }
 }
 
-fn Site.can_turn(self, at: Int, heading: Heading, is_free: [Bool]) -> Bool {
+fn Sheet.can_turn(self, at: Int, heading: Heading, is_free: [Bool]) -> Bool {
   [heading.left(), heading.right()].any(way => {
     next = at + @offset(way)
     if not is_free[next] { return false }
@@ -234,8 +234,8 @@ fn Site.can_turn(self, at: Int, heading: Heading, is_free: [Bool]) -> Bool {
   })
 }
 
-fn forecast(likeness: Likeness, steps: Int, reachable: Int, site: Site, model: Model) -> Int {
-  steps_to_come = (site.wanted_steps - steps).clamp(0, reachable)
+fn forecast(likeness: Likeness, steps: Int, reachable: Int, sheet: Sheet, model: Model) -> Int {
+  steps_to_come = (sheet.wanted_steps - steps).clamp(0, reachable)
   unlikeness = if reachable == 0 {
     likeness.distance()
   } else {
@@ -243,6 +243,6 @@ fn forecast(likeness: Likeness, steps: Int, reachable: Int, site: Site, model: M
   }
 
   unlikeness
-    + density_cost * (site.wanted_steps - steps - steps_to_come).abs()
-    + column_cost * (site.before + site.after)
+    + density_cost * (sheet.wanted_steps - steps - steps_to_come).abs()
+    + column_cost * (sheet.before + sheet.after)
 }

@@ -1,5 +1,6 @@
-// Rooms with skipped walls, and a slow model of the ticket's rules for them. It straightens a room
-// by leaving corners out, and tries each square that it keeps on the measured floor.
+// Rooms with skipped walls, and a slow model of the rules under "Running past a doorway"
+// in README.md and "Refusing a room" in NOTES.md. It straightens a room by leaving corners out, and
+// tries each square that it keeps on the measured floor.
 import random
 import ./grid { Point }
 import ./outlines { Outline }

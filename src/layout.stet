@@ -221,9 +221,9 @@ fn spots_with_room(walls: [Wall], repeat: Repeat, pieces: Pieces) -> List<Spot> 
   })
 }
 
-spec fn is_clear(span: Span, blocked: [Span], margin: Int) -> Bool {
+spec fn is_clear(span: Span, blocked: [Span], spare: Int) -> Bool {
   every obstacle in blocked {
-    obstacle.end + margin <= span.start or span.end <= obstacle.start - margin
+    obstacle.end + spare <= span.start or span.end <= obstacle.start - spare
   }
 }
 

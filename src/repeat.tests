@@ -43,13 +43,13 @@ test "every line on a small grid is read as it was drawn, or isn't a repeat" {
   }
 }
 
-test "margins, dots, comments and line endings don't change a repeat" (seed: u64) {
+test "indents, dots, comments and line endings don't change a repeat" (seed: u64) {
   var rng = random.new(seed)
   drawing = samples.random_drawing(edit rng)
-  margin = " ".repeat(rng.below(4))
+  indent = " ".repeat(rng.below(4))
   var text = "# +-+\n".repeat(rng.below(4))
   for line in drawing.text.lines() {
-    text.add(margin + if rng.chance(0.5) { line.replace(" ", ".") } else { line })
+    text.add(indent + if rng.chance(0.5) { line.replace(" ", ".") } else { line })
     text.add(rng.choice(["\n", "\r\n", "  \n", "# |\n"]) else panic("there are endings"))
   }
 

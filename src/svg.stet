@@ -5,10 +5,10 @@ import ./line { ClosedLine }
 import ./measure { Step }
 import ./site { Site }
 
-const margin = 3  // This is in grid steps, and leaves space for the walls.
+const padding = 3  // This is in grid steps, and leaves space for the walls.
 const pixels_per_step = 10
 
-type Steps = Decimal(3)
+type Coordinate = Decimal(3)  // in steps
 
 pub fn draw(site: Site, line: ClosedLine) -> Text {
   (corners, step) = (site.walls.map(wall => wall.start), site.scale.step)
@@ -17,12 +17,12 @@ pub fn draw(site: Site, line: ClosedLine) -> Text {
 
   // The picture's edges are on the grid, so only the walls need fractions.
   top_left = Point {
-    x: bounds.low.x.floor_div(step) - margin,
-    y: bounds.high.y.ceil_div(step) + margin,
+    x: bounds.low.x.floor_div(step) - padding,
+    y: bounds.high.y.ceil_div(step) + padding,
   }
 
-  width = bounds.high.x.ceil_div(step) + margin - top_left.x
-  height = top_left.y - (bounds.low.y.floor_div(step) - margin)
+  width = bounds.high.x.ceil_div(step) + padding - top_left.x
+  height = top_left.y - (bounds.low.y.floor_div(step) - padding)
   floor = closed_path(corners, top_left.scaled(step), ticks => in_steps(ticks, step))
   border = closed_path(line.turns(), top_left, steps => "{steps}")
 
@@ -51,6 +51,7 @@ fn closed_path(corners: [Point], top_left: Point, number: fn(Int) -> Text) -> Te
 }
 
 fn in_steps(ticks: Int, step: Step) -> Text {
-  steps = Steps.from_ratio(ticks, step, :half_even) else panic("no room is that many steps across")
+  steps =
+    Coordinate.from_ratio(ticks, step, :half_even) else panic("no room is that many steps across")
   steps.text().without_trailing_zeros()
 }

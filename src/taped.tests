@@ -1,5 +1,5 @@
-// Rooms that were measured with a tape, and a slow model of the ticket's rules for them. The model
-// looks at every square, and shares no geometry with the program.
+// Rooms that were measured with a tape, and a slow model of the rules under "The grid and the chalk
+// line" in NOTES.md. The model looks at every square, and shares no geometry with the program.
 import random
 import ./grid { Heading, Point }
 import ./measure { Scale }
