@@ -2,7 +2,7 @@
 import ./layout { Side }
 import ./line { ClosedLine, Pen }
 import ./repeat { Repeat }
-import ./room { Wall }
+import ./room { WallInSteps }
 import ./spacing { Row }
 
 // A square, given by how far along a wall it is and how far out from it.
@@ -43,7 +43,7 @@ fn trace_side(edit pen: Pen, side: Side, repeat: Repeat) {
 }
 
 // Goes by way of the track. There's nothing to draw where a row and a corner join directly.
-fn trace_plain_run(edit pen: Pen, wall: Wall, from: Station, to: Station) {
+fn trace_plain_run(edit pen: Pen, wall: WallInSteps, from: Station, to: Station) {
   if to.along <= from.along { return }
 
   pen.line_to(wall.square(from.along, from.depth))
@@ -52,7 +52,7 @@ fn trace_plain_run(edit pen: Pen, wall: Wall, from: Station, to: Station) {
   pen.line_to(wall.square(to.along, to.depth))
 }
 
-fn trace_row(edit pen: Pen, wall: Wall, row: Row, repeat: Repeat) {
+fn trace_row(edit pen: Pen, wall: WallInSteps, row: Row, repeat: Repeat) {
   for index, connector in row.connectors {
     if index > 0 { pen.follow(repeat.hook, wall.heading) }
     pen.advance(wall.heading, connector)

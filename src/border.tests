@@ -7,6 +7,7 @@ import ./layout
 import ./marks
 import ./outlines { Outline }
 import ./pictures { Picture }
+import ./room { Wall }
 import ./samples
 import ./schedule
 import ./site { Site }

@@ -2,7 +2,7 @@
 import ./grid { Point }
 import ./islands { Edge, Island }
 import ./measure { Scale }
-import ./room { Leg, OneStepApart, Room, Walk, Wall }
+import ./room { Leg, OneStepApart, Room, Walk, WallInTicks }
 import ./squares { LaidGrid }
 
 // Why the kept squares have no chalk line, and the wall where that's to be mended.
@@ -59,7 +59,7 @@ fn NumberedIsland.lowest_line(self) -> Int {
 
 // Returns the nearest wall that a side stands off, and the first listed of equals. A wall holds
 // back the squares that are within the margin of it, so it may be that far past the side's end.
-fn wall_behind(side: Edge, walls: [Wall], scale: Scale) -> Wall {
+fn wall_behind(side: Edge, walls: [WallInTicks], scale: Scale) -> WallInTicks {
   (start, heading) = (side.start.scaled(scale.step), side.heading)
   first = start.distance_toward(heading) - scale.margin
   last = start.distance_toward(heading) + side.length * scale.step + scale.margin

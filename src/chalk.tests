@@ -1,5 +1,6 @@
 import random
 import ./outlines { Outline }
+import ./room { Wall }
 import ./room_reader
 import ./samples
 import ./site { Site }

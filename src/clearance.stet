@@ -1,14 +1,14 @@
 // Checks a finished border against the measured walls, whatever the chalk line and the layout did,
 // and the squares inside the chalk line against the skipped pilasters.
-import ./grid { Area, Point }
+import ./grid { Area, AreaInSteps, AreaInTicks, Point }
 import ./measure { Scale }
-import ./room { Wall }
+import ./room { Wall, WallInTicks }
 
 // How many of the line's squares are ruled out at once, for a wall that's far from them all.
 const batch_size = 256
 
 // The wall reaches inside the square, once that's grown by the margin on all four sides.
-spec fn is_too_near(square: Point, wall: Wall, scale: Scale) -> Bool {
+spec fn is_too_near(square: Point, wall: WallInTicks, scale: Scale) -> Bool {
   (x, y) = (wall.start.x, wall.start.y)
   (end_x, end_y) = (x + wall.heading.dx * wall.length, y + wall.heading.dy * wall.length)
   square.x * scale.step - scale.margin < max(x, end_x)
@@ -17,13 +17,13 @@ spec fn is_too_near(square: Point, wall: Wall, scale: Scale) -> Bool {
     and min(y, end_y) < (square.y + 1) * scale.step + scale.margin
 }
 
-spec fn is_clear(squares: [Point], walls: [Wall], scale: Scale) -> Bool {
+spec fn is_clear(squares: [Point], walls: [WallInTicks], scale: Scale) -> Bool {
   every square in squares {
     every wall in walls { not is_too_near(square, wall, scale) }
   }
 }
 
-pub fn keeps_margin(squares: [Point], walls: [Wall], scale: Scale) -> Bool {
+pub fn keeps_margin(squares: [Point], walls: [WallInTicks], scale: Scale) -> Bool {
   claim result == is_clear(squares, walls, scale)
 
   zones = walls.map(wall => squares_too_near(wall.area(), scale))
@@ -42,22 +42,21 @@ pub fn keeps_margin(squares: [Point], walls: [Wall], scale: Scale) -> Bool {
 }
 
 // Some of a solid block reaches inside the square, once that's grown by the margin.
-spec fn crowds(block: Area, square: Point, scale: Scale) -> Bool {
+spec fn crowds(block: AreaInTicks, square: Point, scale: Scale) -> Bool {
   square.x * scale.step - scale.margin < block.high.x
     and block.low.x < (square.x + 1) * scale.step + scale.margin
     and square.y * scale.step - scale.margin < block.high.y
     and block.low.y < (square.y + 1) * scale.step + scale.margin
 }
 
-spec fn is_in_the_way(block: Area, kept: [Area], scale: Scale) -> Bool {
+spec fn is_in_the_way(block: AreaInTicks, kept: [AreaInSteps], scale: Scale) -> Bool {
   any area in kept {
     any square: Point { area.has(square) and crowds(block, square, scale) }
   }
 }
 
-// Takes rectangles of squares, and blocks in ticks. Returns the position of the first block that's
-// on any of the squares, or too near one.
-pub fn find_too_near(kept: [Area], blocks: [Area], scale: Scale) -> Int? {
+// Returns the position of the first block that's on any of the kept squares, or too near one.
+pub fn find_too_near(kept: [AreaInSteps], blocks: [AreaInTicks], scale: Scale) -> Int? {
   claim if result is some(index) {
     0 <= index < blocks.size and is_in_the_way(blocks[index], kept, scale)
   }
@@ -69,7 +68,7 @@ pub fn find_too_near(kept: [Area], blocks: [Area], scale: Scale) -> Int? {
   blocks.find_where(block => reaches(block, kept, scale))
 }
 
-fn reaches(block: Area, kept: [Area], scale: Scale) -> Bool {
+fn reaches(block: AreaInTicks, kept: [AreaInSteps], scale: Scale) -> Bool {
   claim result == is_in_the_way(block, kept, scale)
 
   zone = squares_too_near(block, scale)
@@ -80,7 +79,7 @@ fn reaches(block: Area, kept: [Area], scale: Scale) -> Bool {
   })
 }
 
-fn squares_too_near(area: Area, scale: Scale) -> Area {
+fn squares_too_near(area: AreaInTicks, scale: Scale) -> AreaInSteps {
   claim every square: Point { result.has(square) == crowds(area, square, scale) }
 
   (west, east) = places_too_near(area.low.x, area.high.x, scale)
@@ -101,7 +100,7 @@ fn places_too_near(low: Int, high: Int, scale: Scale) -> (Int, Int) {
   ((low - scale.margin).floor_div(scale.step), (high + scale.margin).ceil_div(scale.step) - 1)
 }
 
-fn avoids(batch: [Point], zones: [Area]) -> Bool {
+fn avoids(batch: [Point], zones: [AreaInSteps]) -> Bool {
   require not batch.is_empty()
   claim result == every square in batch {
     every zone in zones { not zone.has(square) }

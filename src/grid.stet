@@ -34,6 +34,11 @@ pub fn Point.scaled(self, factor: Int) -> Point { Point { x: @x * factor, y: @y 
 // A rectangle of grid points, which includes its edges.
 pub data Area { low: Point, high: Point }
 
+// A signature that says just Area works in either unit. The compiler doesn't tell these apart.
+// Each point stands for the square that has it as its southwest corner.
+pub type AreaInSteps = Area
+pub type AreaInTicks = Area  // This is a part of the measured floor, or a wall with no thickness.
+
 pub fn Area.between(a: Point, b: Point) -> Area {
   Area {
     low: Point { x: min(a.x, b.x), y: min(a.y, b.y) },

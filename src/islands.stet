@@ -1,5 +1,5 @@
 // Traces the boundaries of some squares. An island is as many of them as are joined edge to edge.
-import ./grid { Area, Heading, Point }
+import ./grid { Area, AreaInSteps, Heading, Point }
 
 // A straight part of a boundary, in steps, which has its island on the left.
 pub data Edge { start: Point, heading: Heading, length: Int }
@@ -8,7 +8,7 @@ pub data Edge { start: Point, heading: Heading, length: Int }
 pub data Island { edges: List<Edge> }
 
 // Takes rectangles that don't overlap, lie side by side in a row, or surround a hole.
-pub fn find(areas: [Area]) -> List<Island> {
+pub fn find(areas: [AreaInSteps]) -> List<Island> {
   by_row = find_corners(areas)
   by_column = by_row.sorted_by(corner => (corner.at.x, corner.at.y, corner.is_south))
   (along_row, along_column) = (other_ends(by_row), other_ends(by_column))
@@ -48,7 +48,7 @@ data AreaCorner { at: Point, is_west: Bool, is_south: Bool }
 
 // Returns the corners of the squares' boundary, row by row from the southwest. They're wherever
 // a run starts or ends in just one of two neighboring rows.
-fn find_corners(areas: [Area]) -> List<AreaCorner> {
+fn find_corners(areas: [AreaInSteps]) -> List<AreaCorner> {
   areas
     .flat_map(area => corners_of(area))
     .sorted_by(corner => (corner.at.y, corner.at.x, corner.is_west))
@@ -56,7 +56,7 @@ fn find_corners(areas: [Area]) -> List<AreaCorner> {
     .filter_map(alike => if alike is [corner] { corner } else { none })
 }
 
-fn corners_of(area: Area) -> List<AreaCorner> {
+fn corners_of(area: AreaInSteps) -> List<AreaCorner> {
   var corners = List<AreaCorner>()
   for (y, is_south) in [(area.low.y, true), (area.high.y + 1, false)] {
     for (x, is_west) in [(area.low.x, true), (area.high.x + 1, false)] {

@@ -2,14 +2,14 @@
 // that doesn't touch itself. Each piece and each row of hooks stands on a track, in an area that
 // nothing else reaches, so they keep it that way.
 import ./corners { Piece, Pieces }
-import ./grid { Area, Point }
+import ./grid { AreaInSteps, Point }
 import ./repeat { Repeat }
-import ./room { Room, Wall, along_of, is_in_strip }
+import ./room { Room, WallInSteps, along_of, is_in_strip }
 import ./spacing { Row, Span }
 
 // The line runs plain along any part of the wall that has no row, and bends plainly at a corner
 // that has no piece.
-pub data Side { wall: Wall, first_piece: Piece?, last_piece: Piece?, rows: List<Row> = [] }
+pub data Side { wall: WallInSteps, first_piece: Piece?, last_piece: Piece?, rows: List<Row> = [] }
 
 spec fn side_start(side: Side) -> Int {
   (if side.wall.first_corner == :inside { 0 } else { -1 }) + (side.first_piece?.after else 0)
@@ -43,7 +43,7 @@ pub fn Side.span(self) -> Span {
 }
 
 // Floor that's in use. A corner piece has two owners, which are positions in the room's walls.
-data Taken { area: Area, owners: [Int; 2] }
+data Taken { area: AreaInSteps, owners: [Int; 2] }
 
 spec fn agree_on_corners(sides: [Side], pieces: Pieces) -> Bool {
   every i, side in sides {
@@ -53,14 +53,14 @@ spec fn agree_on_corners(sides: [Side], pieces: Pieces) -> Bool {
   }
 }
 
-spec fn is_on_track(square: Point, wall: Wall) -> Bool {
+spec fn is_on_track(square: Point, wall: WallInSteps) -> Bool {
   first = if wall.first_corner == :inside { 0 } else { -1 }
   last = if wall.last_corner == :inside { wall.length - 1 } else { wall.length }
   is_in_strip(square, wall, first, last, 0)
 }
 
 // A row's hooks are somewhere between its two end columns, and may take the band's whole depth.
-spec fn is_in_row(square: Point, wall: Wall, row: Row, repeat: Repeat) -> Bool {
+spec fn is_in_row(square: Point, wall: WallInSteps, row: Row, repeat: Repeat) -> Bool {
   row.connectors.size > 1
     and is_in_strip(square, wall, row.span.start + 1, row.span.end - 1, repeat.height)
 }
@@ -173,9 +173,9 @@ pub fn step_across(repeat: Repeat) -> Int {
 }
 
 // A piece at one of the room's corners, and the floor that it needs.
-data Spot { piece: Piece, owners: [Int; 2], areas: [Area; 2] }
+data Spot { piece: Piece, owners: [Int; 2], areas: [AreaInSteps; 2] }
 
-spec fn is_at_corner(spot: Spot, walls: [Wall], pieces: Pieces) -> Bool {
+spec fn is_at_corner(spot: Spot, walls: [WallInSteps], pieces: Pieces) -> Bool {
   [before, after] = spot.owners
   0 <= before < walls.size
     and after == (if before == walls.size - 1 { 0 } else { before + 1 })
@@ -183,7 +183,7 @@ spec fn is_at_corner(spot: Spot, walls: [Wall], pieces: Pieces) -> Bool {
       == if walls[before].last_corner == :inside { pieces.inside } else { pieces.outside }
 }
 
-fn Spot.new(walls: [Wall], index: Int, repeat: Repeat, pieces: Pieces) -> Spot {
+fn Spot.new(walls: [WallInSteps], index: Int, repeat: Repeat, pieces: Pieces) -> Spot {
   claim is_at_corner(result, walls, pieces)
 
   next = (index + 1) % walls.size
@@ -198,11 +198,11 @@ fn Spot.new(walls: [Wall], index: Int, repeat: Repeat, pieces: Pieces) -> Spot {
   Spot { piece, owners: [index, next], areas }
 }
 
-fn Spot.overlaps(self, area: Area) -> Bool { @areas.any(own => own.overlaps(area)) }
+fn Spot.overlaps(self, area: AreaInSteps) -> Bool { @areas.any(own => own.overlaps(area)) }
 
 // A piece never takes floor from another wall's band. Two that clash are both left out, so that the
 // two sides of an alcove match.
-fn spots_with_room(walls: [Wall], repeat: Repeat, pieces: Pieces) -> List<Spot> {
+fn spots_with_room(walls: [WallInSteps], repeat: Repeat, pieces: Pieces) -> List<Spot> {
   claim every spot in result { is_at_corner(spot, walls, pieces) }
 
   bands = walls.map(wall => wall.band(repeat.height))
@@ -284,7 +284,7 @@ fn clear_spans(side: Side, blocked: [Span], repeat: Repeat) -> List<Span> {
 }
 
 // Returns the part of the wall that an area is in front of.
-fn shadow(wall: Wall, area: Area) -> Span {
+fn shadow(wall: WallInSteps, area: AreaInSteps) -> Span {
   claim result.start <= result.end
   claim every square: Point {
     if area.has(square) { result.start <= along_of(wall, square) <= result.end }

@@ -2,7 +2,7 @@
 import ./layout { Side }
 import ./measure
 import ./repeat { Repeat }
-import ./room { Wall }
+import ./room { WallInTicks }
 import ./site { Site }
 import ./spacing { Row }
 
@@ -21,7 +21,7 @@ pub fn describe(site: Site, sides: [Side], repeat: Repeat) -> Text {
   listing
 }
 
-fn describe_side(side: Side, measured: Wall, site: Site, repeat: Repeat) -> Text {
+fn describe_side(side: Side, measured: WallInTicks, site: Site, repeat: Repeat) -> Text {
   (step, is_clockwise) = (site.scale.step, site.room.is_clockwise)
   heading = if is_clockwise { side.wall.heading.opposite() } else { side.wall.heading }
   length = measure.describe(side.wall.length * step)

@@ -1,5 +1,5 @@
 // The geometry of a room's walls, and of the squares beside them.
-import ./grid { Area, Heading, Point, find_overlap }
+import ./grid { Area, AreaInSteps, Heading, Point, find_overlap }
 
 // A corner of the room itself is an inside corner. One that juts into the room is an outside
 // corner.
@@ -16,14 +16,19 @@ pub data Wall {
   is_skipped: Bool = false,
 }
 
-// An outline that closes. Its walls go counterclockwise, and only touch at their corners.
+// A signature that says just Wall works in either unit. The compiler doesn't tell these apart.
+pub type WallInSteps = Wall
+pub type WallInTicks = Wall
+
+// An outline that closes, in steps or in ticks. Its walls go counterclockwise, and only touch at
+// their corners.
 pub type Walk {
   pub readonly walls: List<Wall>,
   pub readonly is_clockwise: Bool,  // whether the user walked the other way
 }
 
 // A walk that's in steps, and in which the walls' tracks only touch at their corners too.
-pub type Room { pub readonly walls: List<Wall>, pub readonly is_clockwise: Bool }
+pub type Room { pub readonly walls: List<WallInSteps>, pub readonly is_clockwise: Bool }
 
 // Two walls touch or cross, so they aren't a Walk. In both of these, the lower line comes first.
 pub data WallsMeet { first_line: Int, second_line: Int }
@@ -66,6 +71,7 @@ fn in_tie_order(ring: [Wall], is_clockwise: Bool) -> List<Wall> {
   ring[first..] + ring[..first]
 }
 
+// The walk has to be in steps.
 pub fn Room.of(take walk: Walk) -> Room {
   Walk { walls, is_clockwise } = take walk
   if find_one_step_apart(walls) is some((a, b)) {
@@ -112,7 +118,7 @@ fn find_meeting_walls(walls: [Wall]) -> (Int, Int)? {
   find_overlap(walls.map(wall => wall.area()))
 }
 
-fn find_one_step_apart(walls: [Wall]) -> (Int, Int)? {
+fn find_one_step_apart(walls: [WallInSteps]) -> (Int, Int)? {
   if walls.find_where(wall => wall.track_start() == wall.track_end()) is some(index) {
     return ((index - 1).floor_mod(walls.size), (index + 1) % walls.size)
   }
@@ -127,9 +133,11 @@ pub fn Wall.area(self) -> Area { Area.between(@start, @end()) }
 // Where a wall is, on a scale that runs across it and grows toward its floor.
 pub fn Wall.level(self) -> Int { @start.distance_toward(@heading.left()) }
 
+// The rest of this file is about the grid's squares, so it's only for walls in steps.
+
 // How many squares along a wall a square is, and how many lie between the two. These say it for
 // each heading in turn, to check the geometry below.
-pub spec fn along_of(wall: Wall, square: Point) -> Int {
+pub spec fn along_of(wall: WallInSteps, square: Point) -> Int {
   match wall.heading {
     :east => square.x - wall.start.x
     :north => square.y - wall.start.y
@@ -138,7 +146,7 @@ pub spec fn along_of(wall: Wall, square: Point) -> Int {
   }
 }
 
-pub spec fn depth_of(wall: Wall, square: Point) -> Int {
+pub spec fn depth_of(wall: WallInSteps, square: Point) -> Int {
   match wall.heading {
     :east => square.y - wall.start.y
     :north => wall.start.x - square.x - 1
@@ -147,7 +155,7 @@ pub spec fn depth_of(wall: Wall, square: Point) -> Int {
   }
 }
 
-pub spec fn is_in_strip(square: Point, wall: Wall, from: Int, to: Int, depth: Int) -> Bool {
+pub spec fn is_in_strip(square: Point, wall: WallInSteps, from: Int, to: Int, depth: Int) -> Bool {
   from <= along_of(wall, square) <= to and 0 <= depth_of(wall, square) <= depth
 }
 
@@ -169,7 +177,7 @@ pub fn Wall.along(self, square: Point) -> Int {
   (square.x - first.x) * @heading.dx + (square.y - first.y) * @heading.dy
 }
 
-pub fn Wall.strip(self, from: Int, to: Int, depth: Int) -> Area {
+pub fn Wall.strip(self, from: Int, to: Int, depth: Int) -> AreaInSteps {
   claim every square: Point {
     if is_in_strip(square, self, from, to, depth) { result.has(square) }
   }
@@ -179,7 +187,7 @@ pub fn Wall.strip(self, from: Int, to: Int, depth: Int) -> Area {
 
 // A wall's track is the row of squares beside it, where a plain run goes. At an outside corner it
 // runs one square past the wall, to meet the next track.
-pub fn Wall.track(self) -> Area { @band(0) }
+pub fn Wall.track(self) -> AreaInSteps { @band(0) }
 
 pub fn Wall.track_start(self) -> Int {
   if @first_corner == :inside { 0 } else { -1 }
@@ -189,4 +197,4 @@ pub fn Wall.track_end(self) -> Int {
   if @last_corner == :inside { @length - 1 } else { @length }
 }
 
-pub fn Wall.band(self, depth: Int) -> Area { @strip(@track_start(), @track_end(), depth) }
+pub fn Wall.band(self, depth: Int) -> AreaInSteps { @strip(@track_start(), @track_end(), depth) }

@@ -3,15 +3,15 @@ import ./chalk
 import ./clearance
 import ./grid { Area }
 import ./measure { Scale }
-import ./room { Room, Wall }
+import ./room { Room, Wall, WallInSteps, WallInTicks }
 import ./room_reader { Unit }
 import ./skips
 import ./squares { LaidGrid }
 
 // A chalk line among its walls. Both are measured from the same point on the grid.
 pub type Site {
-  pub readonly room: Room,         // the chalk line, in steps, whose walls are its sides
-  pub readonly walls: List<Wall>,  // the measured walls, in ticks
+  pub readonly room: Room,                // the chalk line, whose walls are its sides
+  pub readonly walls: List<WallInTicks>,  // the measured walls
   pub readonly scale: Scale,
 }
 
@@ -44,7 +44,7 @@ fn find_in_the_way(footprints: [Area], laid_grid: LaidGrid?) -> Int? {
   clearance.find_too_near(laid.kept, footprints.map(area => laid.align_area(area)), laid.scale)
 }
 
-fn in_ticks(walls: [Wall], scale: Scale) -> List<Wall> {
+fn in_ticks(walls: [WallInSteps], scale: Scale) -> List<WallInTicks> {
   walls.map(wall => Wall {
     ..wall,
     start: wall.start.scaled(scale.step),

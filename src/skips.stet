@@ -1,4 +1,5 @@
-// Runs straight past the doorways and pilasters that the outline says to skip.
+// Runs straight past the doorways and pilasters that the outline says to skip. It works in the
+// outline's own unit, whether that's steps or ticks.
 import ./grid { Area }
 import ./room { Leg, Walk, Wall }
 

@@ -1,19 +1,19 @@
 // Lays the grid on a measured floor, and finds the squares that the border may use. A floor can
 // have billions of them, so they're handled a run at a time.
-import ./grid { Area, Heading, Point }
+import ./grid { Area, AreaInSteps, AreaInTicks, Heading, Point }
 import ./measure { Scale }
-import ./room { Wall }
+import ./room { Wall, WallInTicks }
 
 // The grid on a measured floor, and the squares of it that the border may use.
 pub type LaidGrid {
   origin: Point,  // a point where grid lines cross, in the outline's own ticks
   pub readonly scale: Scale,
-  pub readonly straight_walls: List<Wall>,  // aligned with the grid
-  pub readonly kept: List<Area>,
+  pub readonly straight_walls: List<WallInTicks>,  // aligned with the grid
+  pub readonly kept: List<AreaInSteps>,
 }
 
 // Takes the straight walls, which run past any skips.
-pub fn LaidGrid.new(walls: [Wall], scale: Scale) -> LaidGrid {
+pub fn LaidGrid.new(walls: [WallInTicks], scale: Scale) -> LaidGrid {
   origin = Point {
     x: grid_line(leading_wall(walls, :south).start.x, leading_wall(walls, :north).start.x, scale),
     y: grid_line(leading_wall(walls, :east).start.y, leading_wall(walls, :west).start.y, scale),
@@ -24,18 +24,20 @@ pub fn LaidGrid.new(walls: [Wall], scale: Scale) -> LaidGrid {
 }
 
 // Moves walls so that the grid's lines are at the multiples of the step, as they are for `kept`.
-pub fn LaidGrid.align_walls(self, walls: [Wall]) -> List<Wall> { walls_from(@origin, walls) }
+pub fn LaidGrid.align_walls(self, walls: [WallInTicks]) -> List<WallInTicks> {
+  walls_from(@origin, walls)
+}
 
-pub fn LaidGrid.align_area(self, area: Area) -> Area {
+pub fn LaidGrid.align_area(self, area: AreaInTicks) -> AreaInTicks {
   Area { low: area.low.relative_to(@origin), high: area.high.relative_to(@origin) }
 }
 
-fn walls_from(origin: Point, walls: [Wall]) -> List<Wall> {
+fn walls_from(origin: Point, walls: [WallInTicks]) -> List<WallInTicks> {
   walls.map(wall => Wall { ..wall, start: wall.start.relative_to(origin) })
 }
 
 // Returns the longest wall that heads this way, and the outermost of equals.
-fn leading_wall(walls: [Wall], heading: Heading) -> Wall {
+fn leading_wall(walls: [WallInTicks], heading: Heading) -> WallInTicks {
   walls.filter(wall => wall.heading == heading).min_by(wall => (-wall.length, wall.level()))
     else panic("a room has walls of every heading")
 }
@@ -63,15 +65,15 @@ fn grid_line(first_wall: Int, second_wall: Int, scale: Scale) -> Int {
 data Run { start: Int, end: Int }
 
 // The squares that belong to a 2 by 2 block of usable ones. The walls are in order from the west.
-type KeptSquares { walls: List<Wall>, scale: Scale }
+type KeptSquares { walls: List<WallInTicks>, scale: Scale }
 
 // Takes walls that are aligned with the grid, and returns the kept squares in rectangles. No two of
 // those overlap, or lie side by side in a row.
-fn find_kept(walls: [Wall], scale: Scale) -> List<Area> {
+fn find_kept(walls: [WallInTicks], scale: Scale) -> List<AreaInSteps> {
   kept = KeptSquares(walls, scale)
 
   // A rectangle goes north for as long as the rows have the same run.
-  var areas = List<Area>(), first_rows = Map<Run, Int>()
+  var areas = List<AreaInSteps>(), first_rows = Map<Run, Int>()
   for row in kept.changing_rows() {
     going_on = Map.of(kept.in_row(row), run => (run, first_rows.get(run) else row))
     for run, first_row in first_rows {
@@ -87,7 +89,7 @@ fn find_kept(walls: [Wall], scale: Scale) -> List<Area> {
   areas
 }
 
-fn KeptSquares.new(walls: [Wall], scale: Scale) -> KeptSquares {
+fn KeptSquares.new(walls: [WallInTicks], scale: Scale) -> KeptSquares {
   // Where several walls begin equally far west, one that runs north or south has to come first.
   KeptSquares { walls: walls.sorted_by(wall => (wall.area().low.x, wall.heading.dy == 0)), scale }
 }

@@ -11,6 +11,7 @@ const pixels_per_step = 10
 type Coordinate = Decimal(3)  // in steps
 
 pub fn draw(site: Site, line: ClosedLine) -> Text {
+  // The walls' corners are in ticks, and the line is in steps.
   (corners, step) = (site.walls.map(wall => wall.start), site.scale.step)
   var bounds = Area.between(corners[0], corners[0])
   for corner in corners { bounds = bounds.including(corner) }
