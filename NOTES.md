@@ -47,8 +47,7 @@ A room is refused for the first of these that applies.
 - A square is usable if, grown by the margin on all four sides, it lies within the room. It may touch a
   wall. The kept squares, which the chalk line goes around, are those in a 2 by 2 block of usable ones.
 - A side stands off any wall behind it that faces the same way, even one that's past its end by less than
-  the margin, such as a shallow post in a corner. It takes the number of the nearest, or the first listed
-  of those.
+  the margin. It takes the number of the nearest, or the first listed of those.
 
 ### The layout
 - The repeat's bottom row is in the squares beside the wall. It reads left to right on the south wall,
@@ -61,8 +60,8 @@ A room is refused for the first of these that applies.
 - A row of hooks needs the band's whole depth, over its connectors too. Where two walls' hooks would need
   the same floor, the longer wall gets it. Of two that are equally long, the one with the lower number
   gets it, or the one with the higher if the outline was walked clockwise.
-- The line runs plain wherever hooks would meet the far side. A plain run isn't a connector, and it goes
-  along the wall, except that one that joins two corner pieces stays on the connectors' row.
+- The line runs plain wherever hooks would meet the far side. A plain run isn't a connector. It goes
+  along the wall, unless it joins two corner pieces, and then it stays on the connectors' row.
 - If narrow places split a wall, each clear stretch gets all the hooks that fit, and the most crowded one
   sets the wall's shortest connector. The longest stretch, or the first of equals, is filled as far as
   rule 3 allows, and the others use just that connector. What's over goes to the plain run. Going
